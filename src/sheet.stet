@@ -1,0 +1,103 @@
+// The answer key, the pupils' answers, and the marks that follow from them.
+
+// What a cell holds. `blank` is a question that the pupil left out, and `untyped` is a cell that
+// the trainee hasn't come to yet.
+pub table Answer | symbol: Str {
+  a              | "A"
+  b              | "B"
+  c              | "C"
+  d              | "D"
+  e              | "E"
+  blank          | "-"
+  untyped        | "·"
+}
+
+pub type Choice = Answer where it != :blank and it != :untyped
+
+pub const choices: List<Choice> = [:a, :b, :c, :d, :e]
+
+pub data Question { key: Choice, second: Choice? = none, is_withdrawn: Bool = false }
+  where second != key, "the second answer is the same as the key"
+
+pub data Pupil { name: Text = "", answers: List<Answer> }
+
+pub type Sheet {
+  pub readonly questions: List<Question> = [],
+  pub readonly pupils: List<Pupil> = [],
+}
+  claim every pupil in @pupils { pupil.answers.size == @questions.size }
+
+pub fn Sheet.new() -> Sheet { Sheet {} }
+
+// Returns none unless each pupil has one answer for each question.
+pub fn Sheet.of(take questions: List<Question>, take pupils: List<Pupil>) -> Sheet? {
+  if pupils.any(pupil => pupil.answers.size != questions.size) { return none }
+  Sheet { questions, pupils }
+}
+
+pub fn Question.accepts(self, answer: Answer) -> Bool {
+  answer == @key or (@second is some(second) and answer == second)
+}
+
+pub fn Question.gives_mark(self, answer: Answer) -> Bool {
+  claim result == earns_mark(self, answer)
+
+  not @is_withdrawn and @accepts(answer)
+}
+
+pub fn Pupil.untyped_count(self) -> Size { @answers.count(answer => answer == :untyped) }
+
+pub fn Pupil.is_finished(self) -> Bool { not @answers.has(:untyped) }
+
+pub fn mark(questions: [Question], answers: [Answer]) -> Size {
+  require answers.size == questions.size
+  claim result == marks_earned(questions, answers)
+  claim result <= questions.size
+
+  var total = 0
+  for at, question in questions {
+    if question.gives_mark(answers[at]) { total += 1 }
+  }
+
+  total
+}
+
+pub fn highest_mark(questions: [Question]) -> Size {
+  questions.count(question => not question.is_withdrawn)
+}
+
+// The questions as they were set, with no second answers and none withdrawn.
+pub fn before_rulings(questions: [Question]) -> List<Question> {
+  questions.map(question => Question { key: question.key })
+}
+
+pub spec fn earns_mark(question: Question, answer: Answer) -> Bool {
+  if question.is_withdrawn or answer is :blank | :untyped { return false }
+  question.key == answer or (question.second is some(second) and second == answer)
+}
+
+pub spec fn marks_earned(questions: [Question], answers: [Answer]) -> Int {
+  range_list(0, questions.size)
+    .count(at => at < answers.size and earns_mark(questions[at], answers[at]))
+}
+
+// Accepting a second answer gives one more mark to those who chose it, and costs nobody a mark.
+pub proof fn second_answer_costs_nothing(
+  was: [Question],
+  now: [Question],
+  at: Size,
+  answers: [Answer],
+) {
+  require at < was.size, now.size == was.size, answers.size == was.size
+  require every other in 0..was.size { other == at or now[other] == was[other] }
+  require was[at].second is none, now[at].key == was[at].key
+  require not was[at].is_withdrawn, not now[at].is_withdrawn
+  claim mark(now, answers)
+    == mark(was, answers) + Int(now[at].second is some(second) and second == answers[at])
+}
+
+// Nobody's mark is above what the test is out of, however many questions are withdrawn.
+pub proof fn no_mark_is_too_high(questions: [Question], answers: [Answer]) {
+  require answers.size == questions.size
+  claim mark(questions, answers) <= highest_mark(questions)
+}
