@@ -1,4 +1,5 @@
 // The answer key, the pupils' answers, and the marks that follow from them.
+part changes
 
 // What a cell holds. `blank` is a question that the pupil left out, and `untyped` is a cell that
 // the trainee hasn't come to yet.

@@ -1,4 +1,4 @@
-import ./examples { answers_of, questions_of }
+import ./examples { answers_of, questions_of, sheet_of }
 
 test "a pupil gets a mark for each answer that matches the key" {
   expect mark(questions_of("ABCDE"), answers_of("ABCDE")) == 5
@@ -25,4 +25,32 @@ test "a row with a blank is finished, and one with an untyped cell isn't" {
 
 test "a row of the wrong length is refused" {
   expect Sheet.of(questions_of("AB"), [Pupil { answers: answers_of(each("A", "ABC")) }]) is none
+}
+
+fn after(change: Change) -> Sheet {
+  var sheet = sheet_of("AB", ["AC", "D-"])
+  _ = sheet.apply(change)
+  sheet
+}
+
+test "each change does what it says" {
+  expect after(:set_answer(1, 0, :e)) == sheet_of("AB", ["AC", "E-"])
+  expect after(:rename(1, "Ɛfua")).pupils.map(pupil => pupil.name) == ["", "Ɛfua"]
+  expect after(:insert_pupil(1, Pupil { answers: [:b, :b] })) == sheet_of("AB", ["AC", "BB", "D-"])
+  expect after(:remove_pupil(0)) == sheet_of("AB", ["D-"])
+  expect after(:set_question(1, Question { key: :c })) == sheet_of("AC", ["AC", "D-"])
+  expect after(:insert_question(1, Question { key: :e }, [:b, :untyped]))
+    == sheet_of("AEB", ["ABC", "D.-"])
+  expect after(:remove_question(0)) == sheet_of("B", ["C", "-"])
+}
+
+test "a run of changes can be undone, last first" (changes: List<Change>) {
+  start = sheet_of("ABC", ["AC.", "D-C", "ABC"])
+  var sheet = copy start, undos = List<Change>()
+  for change in changes {
+    if sheet.can_apply(change) { undos.push(sheet.apply(change)) }
+  }
+
+  while undos.pop() is some(undo) { _ = sheet.apply(undo) }
+  expect sheet == start
 }
