@@ -1,0 +1,156 @@
+// Counts how the class answered each question, and judges the question by that.
+import ./ranking
+import ./sheet { Answer, Choice, Pupil, Question, Sheet, choices }
+
+pub const min_pupils_to_judge = 5
+pub const min_responses_to_doubt_key = 20
+pub const min_strongest_to_doubt_key = 5
+
+// How some pupils divided among the answers to one question.
+pub data Tally { size: Size, counts: List<Size>, right: Size } where counts.size == Answer.all.size
+
+// What was found for one question.
+pub data Item { everyone: Tally, strongest: Tally, weakest: Tally, verdict: Verdict }
+
+// A Choice here is the wrong answer that drew the pupils.
+pub type Verdict =
+  | withdrawn
+  | too_few_pupils
+  | doubtful_key(Choice)
+  | too_easy
+  | misleads_strongest(Choice)
+  | misleads_class(Choice)
+  | favors_weakest
+  | very_hard
+  | sound
+
+fn Tally.of(answers: [Answer], question: Question) -> Tally {
+  claim result.size == answers.size
+  claim every each: Answer {
+    result.count(each) == answers.count(answer => answer == each)
+  }
+
+  claim result.right == answers.count(answer => question.accepts(answer))
+
+  Tally {
+    size: answers.size,
+    counts: Answer.all.map(each => answers.count(answer => answer == each)),
+    right: answers.count(answer => question.accepts(answer)),
+  }
+}
+
+pub fn Tally.count(self, answer: Answer) -> Size { @counts[Int(answer)] }
+
+// How many chose a letter.
+pub fn Tally.responses(self) -> Int { @size - @count(:blank) }
+
+// The wrong answer that most of them chose. Of several, it's the earliest letter.
+fn Tally.commonest_wrong(self, question: Question) -> Choice {
+  claim not question.accepts(result)
+
+  choices.filter(choice => not question.accepts(choice)).min_by(choice => -@count(choice))
+    else panic("a question accepts at most two letters")
+}
+
+pub fn has_enough_to_doubt_key(everyone: Tally, strongest: Tally) -> Bool {
+  everyone.responses() >= min_responses_to_doubt_key
+    and strongest.size >= min_strongest_to_doubt_key
+}
+
+// Whether the weakest's share of right answers beats the strongest's by ten points or more.
+fn weakest_did_better(strongest: Tally, weakest: Tally) -> Bool {
+  lead = weakest.right * strongest.size - strongest.right * weakest.size
+  lead > 0 and lead * 10 >= strongest.size * weakest.size
+}
+
+// The first verdict that applies is given.
+fn judge(question: Question, everyone: Tally, strongest: Tally, weakest: Tally) -> Verdict {
+  claim if result is :doubtful_key(rival) {
+    everyone.responses() >= 20
+      and strongest.size >= 5
+      and strongest.count(rival) * 2 > strongest.size
+      and not question.accepts(rival)
+  }
+
+  if question.is_withdrawn { return :withdrawn }
+  if everyone.size < min_pupils_to_judge { return :too_few_pupils }
+
+  rival = strongest.commonest_wrong(question)
+  drawn = strongest.count(rival)
+  if has_enough_to_doubt_key(everyone, strongest) and drawn * 2 > strongest.size {
+    return :doubtful_key(rival)
+  }
+
+  if everyone.right * 10 >= everyone.size * 9 { return :too_easy }
+
+  // One pupil's slip says nothing about the question, however small the group is.
+  if drawn > 1 and drawn * 3 >= strongest.size { return :misleads_strongest(rival) }
+
+  lure = everyone.commonest_wrong(question)
+  lured = everyone.count(lure)
+  if lured > everyone.right and lured * 4 >= everyone.size { return :misleads_class(lure) }
+  if weakest_did_better(strongest, weakest) { return :favors_weakest }
+  if everyone.right * 4 < everyone.size { return :very_hard }
+  :sound
+}
+
+// A half-typed row would rank as a weak pupil, so only the finished ones are counted.
+pub fn counted_pupils(sheet: Sheet) -> List<Pupil> {
+  sheet.pupils.filter(pupil => pupil.is_finished())
+}
+
+pub fn examine(sheet: Sheet, column: Size) -> Item {
+  require column < sheet.questions.size
+
+  // The class's counts are of the finished rows.
+  claim result.everyone.size == sheet.pupils.count(pupil => not pupil.answers.has(:untyped))
+  claim result.everyone.right == sheet.pupils.count(
+    pupil => not pupil.answers.has(:untyped)
+      and sheet.questions[column].accepts(pupil.answers[column])
+  )
+
+  // A key is doubted only if 20 pupils chose a letter, and more than half of at least five
+  // strongest pupils agree on one that isn't accepted.
+  claim if result.verdict is :doubtful_key(rival) {
+    sheet.pupils.count(pupil => not pupil.answers.has(:untyped) and pupil.answers[column] != :blank)
+        >= 20
+      and result.strongest.size >= 5
+      and result.strongest.count(rival) * 2 > result.strongest.size
+      and not sheet.questions[column].accepts(rival)
+  }
+
+  // A key that half of the strongest agree with is never doubted.
+  claim if result.strongest.right * 2 >= result.strongest.size {
+    result.verdict is not :doubtful_key(_)
+  }
+
+  question = sheet.questions[column]
+  pupils = counted_pupils(sheet)
+  groups = ranking.groups_for(column, sheet.questions, pupils)
+  answers = pupils.map(pupil => pupil.answers[column])
+  prove answers.size - answers.count(answer => answer == :blank)
+    == answers.count(answer => answer != :blank)
+  prove answers.count(answer => answer != :blank)
+    == pupils.count(pupil => pupil.answers[column] != :blank)
+  prove pupils.count(pupil => pupil.answers[column] != :blank) == sheet.pupils.count(
+    pupil => not pupil.answers.has(:untyped) and pupil.answers[column] != :blank
+  )
+  everyone = Tally.of(answers, question)
+  prove everyone.responses() == answers.count(answer => answer != :blank)
+  strongest = Tally.of(answers_in(:strongest, groups, answers), question)
+  weakest = Tally.of(answers_in(:weakest, groups, answers), question)
+  Item { everyone, strongest, weakest, verdict: judge(question, everyone, strongest, weakest) }
+}
+
+fn answers_in(group: ranking.Group, groups: [ranking.Group], answers: [Answer]) -> List<Answer> {
+  var chosen = List<Answer>()
+  for row, answer in answers {
+    if groups[row] == group { chosen.push(answer) }
+  }
+
+  chosen
+}
+
+pub fn examine_all(sheet: Sheet) -> List<Item> {
+  List.filled_by(sheet.questions.size, column => examine(sheet, column))
+}
