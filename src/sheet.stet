@@ -17,6 +17,11 @@ pub type Choice = Answer where it != :blank and it != :untyped
 
 pub const choices: List<Choice> = [:a, :b, :c, :d, :e]
 
+// Reads a letter in either case.
+pub fn choice_of(letter: Char) -> Choice? {
+  choices.first_where(choice => choice.symbol.equals_no_case_ascii("{letter}"))
+}
+
 pub data Question { key: Choice, second: Choice? = none, is_withdrawn: Bool = false }
   where second != key, "the second answer is the same as the key"
 

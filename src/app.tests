@@ -1,0 +1,77 @@
+import ./examples { sheet_of }
+
+// A new line stands for Enter, and < for Backspace.
+fn App.type_text(edit self, text: Str) {
+  for char in text.chars {
+    @perform(match char {
+      '\n' => :enter
+      '<' => :backspace
+      else => :type_char(char)
+    })
+  }
+}
+
+fn after_typing(text: Str) -> App {
+  var app = App.new(Sheet.new())
+  app.type_text(text)
+  app
+}
+
+fn App.notice_text(self) -> Text { @notice?.text else "" }
+
+test "the key is typed first, and then each pupil's row" {
+  app = after_typing("abC\n\nAb \n\ne-d\n")
+  expect app.sheet == sheet_of("ABC", ["AB-", "E-D"])
+  expect app.place() == :name(2) and app.notice is none
+}
+
+test "a name can have any letters, and Backspace takes off a whole one" {
+  expect after_typing("a\nƐfua Dɔ\u{303}<e\nb").sheet.pupils
+    == [Pupil { name: "Ɛfua De", answers: [:b] }]
+}
+
+test "a letter that isn't a choice is refused, and the cursor stays" {
+  app = after_typing(each("ab\n\nas", "ab\n\na7", "ab\n\naɛ"))
+  expect app.sheet == sheet_of("AB", ["A."]) and app.place() == :answer(0, 1)
+  expect app.notice_text() == "Type a letter from A to E, or Space for a blank."
+  expect after_typing("a x").sheet == sheet_of("A", [])
+}
+
+test "a row that's too long or too short is pointed out" {
+  long = after_typing("ab\n\nabc")
+  expect long.sheet == sheet_of("AB", ["AB"]) and long.notice_text().contains("no more questions")
+  expect after_typing("ab\n\na\n").notice_text()
+    == "Row 1 is short of 1 answer, and won't count until it's full."
+}
+
+test "Backspace takes back the last answer or key, and doesn't add a pupil" {
+  expect after_typing("abc<\n\nab<c").sheet == sheet_of("AB", ["AC"])
+  expect after_typing("<<ab\n<\n<<").sheet == sheet_of("AB", [])
+}
+
+test "a question can be added later, and Backspace never removes one that has answers" {
+  var app = App.new(sheet_of("A", ["B"]))
+  app.move_to(key_row, 1)
+  app.type_text("c")
+  expect app.sheet == sheet_of("AC", ["B."])
+  app.type_text("<<<")
+  app.perform(:go_to_end)
+  app.type_text("<")
+  expect app.sheet == sheet_of("A", ["B"])
+}
+
+test "Delete empties an answer or a name, but not a key" {
+  var app = after_typing("a\nKofi\nb")
+  for (row, column) in [(0, 0), (0, name_column), (key_row, 0)] {
+    app.move_to(row, column)
+    app.perform(:clear)
+  }
+
+  expect app.sheet == sheet_of("A", ["."])
+}
+
+test "a sheet opens where the typing left off" {
+  expect App.new(Sheet.new()).place() == :new_question
+  expect App.new(sheet_of("AB", ["AB", "C."])).place() == :answer(1, 1)
+  expect App.new(sheet_of("AB", ["AB"])).place() == :name(1)
+}
