@@ -24,6 +24,14 @@ pub type Verdict =
   | very_hard
   | sound
 
+pub fn Verdict.wrong_choice(self) -> Choice? {
+  if self is :doubtful_key(choice) | :misleads_strongest(choice) | :misleads_class(choice) {
+    choice
+  } else {
+    none
+  }
+}
+
 fn Tally.of(answers: [Answer], question: Question) -> Tally {
   claim result.size == answers.size
   claim every each: Answer {

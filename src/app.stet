@@ -54,6 +54,10 @@ pub fn App.place(self) -> Place {
   if is_at_end { :end_of_row } else { :answer(Size(row), Size(column)) }
 }
 
+pub fn App.question_at_cursor(self) -> Size? {
+  if @place() is :key(column) | :answer(_, column) { column } else { none }
+}
+
 pub fn App.perform(edit self, action: Action) {
   @notice = none
   match action {

@@ -1,12 +1,17 @@
-// Draws the grid. The key stays at the top and the names and marks at the sides, while the answers
-// scroll between them.
+// Draws the grid. The key stays at the top, the counts at the bottom and the names and marks at the
+// sides, while the answers scroll between them.
 import unicode
 import extra/tui { Frame, Style }
+import ./analysis { Item, Verdict }
 import ./app { App, Cursor, key_row, name_column }
 import ./sheet { Pupil, Question, highest_mark, mark }
+import ./wording
 
 // The question numbers, the key and a line.
 const header_height = 3
+
+// A line, the number right, the groups' sizes and the verdict. Each listed answer adds a row.
+const footer_height = 4
 
 const plain = Style {}
 const faint = Style { dim: true }
@@ -35,9 +40,10 @@ pub fn Layout.new(app: App, scroll: Scroll, width: Size, height: Size) -> Layout
   column_count = app.sheet.questions.size + 1
   number_width = max("{row_count}".size, 2)
   left_width = (width / 4).clamp(20, 34)
-  cell_width = 6
+  cell_width = 2 * max("{app.sheet.pupils.size}".size, 2) + 2
   mark_width = 2 * max("{app.sheet.questions.size}".size, 2) + 2
-  visible_rows = max(height - header_height, 1)
+  visible_rows =
+    max(height - header_height - footer_height - wording.listed_answers(app.sheet).size, 1)
   visible_columns = max((width - left_width - 2 * mark_width) / cell_width, 1)
 
   // The key is always in view, so going to it leaves the rows where they are.
@@ -83,6 +89,8 @@ pub fn draw(edit frame: Frame, app: App, layout: Layout) {
   for row in layout.scroll.row..layout.end_row {
     draw_row(edit frame, app, layout, row, header_height + row - layout.scroll.row)
   }
+
+  draw_footer(edit frame, app, layout, header_height + layout.visible_rows)
 }
 
 fn draw_header(edit frame: Frame, app: App, layout: Layout) {
@@ -185,4 +193,63 @@ fn draw_marks(edit frame: Frame, questions: [Question], pupil: Pupil, layout: La
     "{mark(questions, pupil.answers)}/{highest_mark(questions)}",
     heading,
   )
+}
+
+fn draw_footer(edit frame: Frame, app: App, layout: Layout, top: Int) {
+  answers = wording.listed_answers(app.sheet)
+  verdict_y = top + 3 + answers.size
+  frame.put(0, top, "─".repeat(frame.columns), faint)
+  frame.put(
+    0,
+    top + 1,
+    "Right, out of {app.sheet.pupils.count(pupil => pupil.is_finished())}",
+    heading,
+  )
+  frame.put(0, top + 2, "Strongest|weakest", plain)
+  for line, answer in answers {
+    frame.put(2, top + 3 + line, wording.answer_label(answer), plain)
+  }
+
+  frame.put(0, verdict_y, "Checkup", heading)
+
+  for column in layout.scroll.column..min(layout.end_column, app.sheet.questions.size) {
+    question = app.sheet.questions[column]
+    Item { everyone, strongest, weakest, verdict } = analysis.examine(app.sheet, Size(column))
+    layout.put_cell(edit frame, column, top + 1, "{everyone.right}", heading)
+    layout.put_pair(edit frame, column, top + 2, strongest.size, weakest.size, plain)
+    for line, answer in answers {
+      pair = (strongest.count(answer), weakest.count(answer))
+      style = if question.accepts(answer) {
+        Style { color: :green, bold: true }
+      } else if verdict.wrong_choice() is some(lure) and lure == answer {
+        verdict_style(verdict)
+      } else {
+        Style { dim: pair == (0, 0) }
+      }
+
+      layout.put_pair(edit frame, column, top + 3 + line, pair.0, pair.1, style)
+    }
+
+    layout.put_cell(edit frame, column, verdict_y, wording.tag(verdict), verdict_style(verdict))
+  }
+}
+
+// The bar goes under the question's letters, whatever the numbers' widths.
+fn Layout.put_pair(
+  self,
+  edit frame: Frame,
+  column: Int,
+  y: Int,
+  left: Size,
+  right: Size,
+  style: Style,
+) {
+  frame.put(@x_of(column) + @cell_width / 2 - "{left}".size, y, "{left}|{right}", style)
+}
+
+pub table verdict_style(verdict: Verdict) -> Style {
+  :doubtful_key(_)                        => Style { color: :red, bold: true }
+  :misleads_strongest(_) or :misleads_class(_) or :favors_weakest => Style { color: :yellow }
+  :too_easy or :very_hard                 => Style { color: :cyan }
+  :withdrawn or :too_few_pupils or :sound => Style {}
 }

@@ -1,14 +1,16 @@
 // What the screen shows, and what each key does.
 import extra/term_ui as ui
 import extra/tui { Event, Style }
+import ./analysis
 import ./app { Action, App, Place }
 import ./grid { Layout, Scroll }
+import ./wording
 
 pub data Screen { app: App, scroll: Scroll = Scroll {} }
 
 // This runs several times for each key, so the sheet is changed only inside a handler.
 pub fn show(edit screen: Screen) {
-  ui.label("Exam Question Checkup", style: Style { bold: true })
+  title_line(screen.app)
   ui.with_size((width, height) => {
     layout = Layout.new(screen.app, screen.scroll, width, height)
     screen.scroll = layout.scroll
@@ -16,6 +18,7 @@ pub fn show(edit screen: Screen) {
     ui.on_event(event => handle(edit screen.app, event, layout.visible_rows))
   })
 
+  ui.column(height: :fixed(2), () => finding_lines(screen.app))
   status_line(screen.app)
   ui.label("Ctrl-Q quit", style: Style { dim: true })
   if ui.is_pressed(:char('q'), mods: :ctrl) { ui.quit() }
@@ -48,6 +51,20 @@ fn action_for(event: Event, page_rows: Int) -> Action? {
     :key(:end, _) => :go_to_end
     else => none
   }
+}
+
+fn title_line(app: App) {
+  ui.row(gap: 2, () => {
+    ui.label("Exam Question Checkup", style: Style { bold: true }, width: :fill)
+    ui.label(wording.class_summary(app.sheet))
+  })
+}
+
+// Explains the verdict on the question that the cursor is in.
+fn finding_lines(app: App) {
+  column = app.question_at_cursor() else return
+  item = analysis.examine(app.sheet, column)
+  ui.text("Q{column + 1} {wording.finding(item)}", style: grid.verdict_style(item.verdict))
 }
 
 fn status_line(app: App) {

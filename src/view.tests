@@ -1,5 +1,5 @@
 // A Session runs the view with no terminal.
-import ./examples { sheet_of }
+import ./examples { class_of, sheet_of }
 import ./sheet { Sheet }
 
 const up = "\x1b[A"
@@ -42,6 +42,29 @@ test "the key row stays in view as the pupils and questions scroll" {
 
   top = lines_after(large_sheet(), keys + home + page_up.repeat(10))
   expect top[1] == "Q1 Q2 Q3 Q4 Q5 Q6 Q7 Q8 ›"
+}
+
+test "under each question are the number right, each group's choices and a verdict" {
+  lines = lines_after(class_of("BBBBAC", "BBBBAACD", "ACDAC-"), "\r")
+  expect lines[0] == "Exam Question Checkup 20 pupils counted, average 42%"
+  expect lines[12..20] == [
+    "Right, out of 20 5 14 6",
+    "Strongest|weakest 6|6 10|10 3|4",
+    "chose A 1|2 8|6 1|0",
+    "chose B 4|0 2|4 2|4",
+    "chose C 1|2 0|0 0|0",
+    "chose D 0|1 0|0 0|0",
+    "left it blank 0|1 0|0 0|0",
+    "Checkup trap ok trap",
+  ]
+  expect lines[20].starts_with("Q1 Misleading: B drew 4 of the 6 strongest pupils.")
+}
+
+test "a key is flagged when the twentieth response is typed, and is left as it was" {
+  sheet = class_of("BBBBAC", "BBBBAACD", "ACDAC")
+  expect not lines_after(sheet, "\rdb").any(line => line.contains("KEY?"))
+  lines = lines_after(sheet, "\rdbb")
+  expect lines[19].starts_with("Checkup KEY?") and lines[2] == "Key A A A _ Mark"
 }
 
 test "the end of a long name shows while it's typed" {

@@ -1,0 +1,80 @@
+// Puts the findings into words.
+import ./analysis { Item, Verdict, counted_pupils }
+import ./sheet { Answer, Sheet, highest_mark, mark }
+
+// What goes under a question in the grid.
+pub table tag(verdict: Verdict) -> Str {
+  :withdrawn       => "out"
+  :too_few_pupils  => ""
+  :doubtful_key(_) => "KEY?"
+  :too_easy        => "easy"
+  :misleads_strongest(_) or :misleads_class(_) or :favors_weakest => "trap"
+  :very_hard       => "hard"
+  :sound           => "ok"
+}
+
+// Rounds to the nearest whole percent, with a half going up.
+pub fn percent(part: Int, whole: Int) -> Text {
+  require whole > 0
+
+  "{(part * 200 + whole) / (whole * 2)}%"
+}
+
+// The verdict, the counts that it rests on, and what to do about it.
+pub fn finding(item: Item) -> Text {
+  Item { everyone, strongest, weakest, verdict } = item
+  right = "{everyone.right} of {everyone.size} got it right"
+  by_group = "{strongest.right} of the {strongest.size} strongest and {weakest.right} of the {weakest.size} weakest"
+  text = match verdict {
+    :withdrawn => return "Withdrawn: it doesn't count toward anyone's mark."
+    :too_few_pupils =>
+      return "Not judged yet: that takes {analysis.min_pupils_to_judge} pupils with full rows."
+    :doubtful_key(rival) => "Check the key: {strongest.count(rival)} of the {strongest.size} strongest pupils chose {rival.symbol}, and {strongest.right} got it right. Could {rival.symbol} be correct?"
+    :too_easy => "Too easy: {right}, so it says little about who needs help."
+    :misleads_strongest(lure) => "Misleading: {lure.symbol} drew {strongest.count(lure)} of the {strongest.size} strongest pupils. Is the wording clear?"
+    :misleads_class(lure) =>
+      "Misleading: {lure.symbol} drew {everyone.count(lure)} pupils, and {right}."
+    :favors_weakest => "Misleading: the weakest did better. {by_group} got it right."
+    :very_hard => "Very hard: {right}. Was it taught, and was there time?"
+    :sound => if strongest.size == 0 {
+      "Nothing stands out: {right}."
+    } else {
+      "Nothing stands out: {right}, with {by_group}."
+    }
+  }
+
+  // Otherwise the lack of a flag would pass for a key that had been checked.
+  if analysis.has_enough_to_doubt_key(everyone, strongest) {
+    text
+  } else {
+    "{text} Too few responses to check the key."
+  }
+}
+
+// The answers to list under each question. Most tests stop at D, so E is listed only if it's used.
+pub fn listed_answers(sheet: Sheet) -> List<Answer> {
+  uses_e = sheet.questions.any(question => question.accepts(:e))
+    or sheet.pupils.any(pupil => pupil.answers.has(:e))
+  Answer.all.filter(answer => answer != :untyped and (uses_e or answer != :e))
+}
+
+pub fn answer_label(answer: Answer) -> Text {
+  if answer == :blank { "left it blank" } else { "chose {answer.symbol}" }
+}
+
+// The class's average mark, unless there are no marks to be had.
+pub fn average(sheet: Sheet) -> Text? {
+  pupils = counted_pupils(sheet)
+  available = pupils.size * highest_mark(sheet.questions)
+  if available == 0 { return none }
+  percent(pupils.sum(pupil => mark(sheet.questions, pupil.answers)), available)
+}
+
+// Such as "38 pupils counted, 2 unfinished, average 61%".
+pub fn class_summary(sheet: Sheet) -> Text {
+  unfinished = sheet.pupils.count(pupil => not pupil.is_finished())
+  var text = (sheet.pupils.size - unfinished).with_noun("pupil", "pupils") + " counted"
+  if unfinished > 0 { text.add(", {unfinished} unfinished") }
+  if average(sheet) is some(share) { text.add(", average {share}") }
+  text
+}

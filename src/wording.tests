@@ -1,0 +1,39 @@
+import ./examples { class_of, sheet_of }
+
+fn finding_for(strongest: Str, middle: Str, weakest: Str) -> Text {
+  finding(analysis.examine(class_of(strongest, middle, weakest), 0))
+}
+
+test "a finding gives the counts that it rests on" {
+  expect finding_for("BBBBAC", "BBBBAACD", "ACDACD")
+    == "Check the key: 4 of the 6 strongest pupils chose B, and 1 got it right. Could B be correct?"
+  expect finding_for("AAAAAA", "AAAAAAAA", "AAAAAD")
+    == "Too easy: 19 of 20 got it right, so it says little about who needs help."
+  expect finding_for("AAAACC", "AAAAABBC", "ABCDBD")
+    == "Misleading: C drew 2 of the 6 strongest pupils. Is the wording clear?"
+  expect finding_for("AAAAAD", "DDDDDBBC", "DDDDBD")
+    == "Misleading: D drew 11 pupils, and 5 of 20 got it right."
+  expect finding_for("AAAABC", "AAAABBCD", "AAAAAD")
+    == "Misleading: the weakest did better. 4 of the 6 strongest and 5 of the 6 weakest got it right."
+  expect finding_for("AAAAAC", "AAAABBCD", "AABBCD")
+    == "Nothing stands out: 11 of 20 got it right, with 5 of the 6 strongest and 2 of the 6 weakest."
+}
+
+test "a small class is told that its key wasn't checked" {
+  expect finding_for("BBB", "BBA", "ACD")
+    == "Misleading: B drew 3 of the 3 strongest pupils. Is the wording clear? Too few responses to check the key."
+  expect finding_for("A", "", "B") == "Not judged yet: that takes 5 pupils with full rows."
+}
+
+test "the summary leaves unfinished rows out of the average" {
+  expect class_summary(sheet_of("ABC", ["ABC", "A--", "..C"]))
+    == "2 pupils counted, 1 unfinished, average 67%"
+  expect class_summary(sheet_of("", [""])) == "1 pupil counted"
+  expect class_summary(sheet_of("A", [])) == "0 pupils counted"
+}
+
+test "E is listed only if the key or a pupil has it" {
+  expect listed_answers(sheet_of("AB", ["CD"])) == [:a, :b, :c, :d, :blank]
+  expect listed_answers(sheet_of("AE", ["CD"])).has(:e)
+    and listed_answers(sheet_of("AB", ["CE"])).has(:e)
+}
