@@ -2,9 +2,12 @@
 // about the screen or the disk.
 import unicode
 import ./sheet { Answer, Change, Choice, Pupil, Question, Sheet, choice_of }
+import ./wording
 
 pub const key_row = -1
 pub const name_column = -1
+
+const not_in_question = "Move to a question's column first."
 
 // Rows and columns count pupils and questions from 0. There's a spare row below the last pupil, for
 // the next one, and a spare column after the last question.
@@ -26,11 +29,20 @@ pub type Action =
   | move_by(rows: Int, columns: Int)
   | go_to_start
   | go_to_end
+  | ask_for_second
+  | withdraw_or_restore
+  | cancel
 
 // A message about the last action.
 pub data Notice { text: Text, is_warning: Bool = false }
 
-pub type App { pub readonly sheet: Sheet, pub readonly cursor: Cursor, pub notice: Notice? = none }
+pub type App {
+  pub readonly sheet: Sheet,
+  pub readonly cursor: Cursor,
+  pub notice: Notice? = none,
+  // The question whose second answer the next letter will be.
+  pub readonly asking_for_second: Size? = none,
+}
 
 // Starts where the typing left off.
 pub fn App.new(take sheet: Sheet) -> App {
@@ -60,6 +72,8 @@ pub fn App.question_at_cursor(self) -> Size? {
 
 pub fn App.perform(edit self, action: Action) {
   @notice = none
+  if @asking_for_second.take() is some(column) { return @answer_for_second(column, action) }
+
   match action {
     :type_char(char) => @type_char(char)
     :enter => @enter()
@@ -68,10 +82,15 @@ pub fn App.perform(edit self, action: Action) {
     :move_by(rows, columns) => @move_by(rows, columns)
     :go_to_start => @move_to(@cursor.row, name_column)
     :go_to_end => @move_to(@cursor.row, @sheet.questions.size)
+    :ask_for_second => @asking_for_second = @question_at_cursor() else return @warn(not_in_question)
+    :withdraw_or_restore => @withdraw_or_restore()
+    :cancel => {}
   }
 }
 
 pub fn App.warn(edit self, take text: Text) { @notice = Notice { text, is_warning: true } }
+
+pub fn App.inform(edit self, take text: Text) { @notice = Notice { text } }
 
 // The cursor stops at the edges of the grid.
 fn App.move_to(edit self, row: Int, column: Int) {
@@ -91,7 +110,7 @@ fn App.type_char(edit self, char: Char) {
     :name(row) => if not char.is_unsafe_to_print() { @rename(row, "{@name_at(row)}{char}") }
     :key(column) => {
       key = choice_of(char) else return @warn("A key is a letter from A to E.")
-      @change(:set_question(column, Question { key }))
+      @set_key(column, key)
       @move_by(0, 1)
     }
     :new_question => {
@@ -179,4 +198,57 @@ fn App.clear(edit self) {
     :key(_) => @warn("A question needs a key. To change it, type another letter.")
     :new_question | :end_of_row => {}
   }
+}
+
+// Changes a question, and says what that does to the marks.
+fn App.set_question(edit self, column: Size, question: Question, what_happens: Str) {
+  was = copy @sheet
+  @change(:set_question(column, question))
+  @inform("Q{column + 1} {what_happens}. {wording.effect_on_marks(was, @sheet)}")
+}
+
+fn App.set_key(edit self, column: Size, key: Choice) {
+  question = @sheet.questions[column]
+  if key == question.key { return }
+  second = if question.second == key { none } else { question.second }
+  @set_question(
+    column,
+    Question { ..question, key, second },
+    "key changed from {question.key.symbol} to {key.symbol}",
+  )
+}
+
+fn App.answer_for_second(edit self, column: Size, action: Action) {
+  question = @sheet.questions[column]
+  if action is :backspace | :clear and question.second is some(dropped) {
+    return @set_question(
+      column,
+      Question { ..question, second: none },
+      "no longer accepts {dropped.symbol}",
+    )
+  }
+
+  :type_char(char) = action else return @inform("Nothing was changed.")
+  second = choice_of(char)
+    else return @warn("A second answer is a letter from A to E. Nothing was changed.")
+  if question.accepts(second) {
+    return @warn("Q{column + 1} already accepts {second.symbol}.")
+  }
+
+  @set_question(
+    column,
+    Question { ..question, second },
+    "accepts {question.key.symbol} or {second.symbol}",
+  )
+}
+
+fn App.withdraw_or_restore(edit self) {
+  column = @question_at_cursor() else return @warn(not_in_question)
+  question = @sheet.questions[column]
+  is_withdrawn = not question.is_withdrawn
+  @set_question(
+    column,
+    Question { ..question, is_withdrawn },
+    if is_withdrawn { "is withdrawn" } else { "counts again" },
+  )
 }

@@ -75,3 +75,71 @@ test "a sheet opens where the typing left off" {
   expect App.new(sheet_of("AB", ["AB", "C."])).place() == :answer(1, 1)
   expect App.new(sheet_of("AB", ["AB"])).place() == :name(1)
 }
+
+// The cursor is in question 1, whose key is A.
+fn class_at_first_question() -> App {
+  var app = App.new(sheet_of("AB", ["AB", "CB", "C-", "DB"]))
+  app.move_to(0, 0)
+  app
+}
+
+fn App.marks(self) -> List<Text> {
+  @sheet.pupils.map(pupil => wording.mark_out_of(@sheet.questions, pupil.answers))
+}
+
+fn App.accept(edit self, reply: Str) {
+  @perform(:ask_for_second)
+  @type_text(reply)
+}
+
+test "a second answer raises the marks of those who chose it, until it's taken back" {
+  var app = class_at_first_question()
+  app.accept("c")
+  expect app.marks() == ["2/2", "2/2", "1/2", "1/2"]
+  expect app.notice_text() == "Q1 accepts A or C. Marks: 2 up, 0 down. Average: 50% to 75%."
+  app.accept("d")
+  expect app.notice_text() == "Q1 accepts A or D. Marks: 1 up, 2 down. Average: 75% to 63%."
+  app.accept("<")
+  expect app.sheet == class_at_first_question().sheet
+}
+
+test "any other reply about a second answer changes nothing" {
+  var app = class_at_first_question()
+  app.accept(each("a", "x", "\n", "<", " "))
+  expect app.sheet == class_at_first_question().sheet
+  expect app.asking_for_second is none and app.notice is not none
+}
+
+test "a question can be withdrawn and brought back" {
+  var app = class_at_first_question()
+  app.perform(:withdraw_or_restore)
+  expect app.marks() == ["1/1", "1/1", "0/1", "1/1"]
+  expect app.notice_text() == "Q1 is withdrawn. Marks: 0 up, 1 down. Average: 50% to 75%."
+  app.perform(:withdraw_or_restore)
+  expect app.sheet == class_at_first_question().sheet
+}
+
+test "the only question can be withdrawn" {
+  var app = after_typing("a\n\na")
+  app.move_to(0, 0)
+  app.perform(:withdraw_or_restore)
+  expect app.marks() == ["0/0"] and app.notice_text() == "Q1 is withdrawn. Marks: 0 up, 1 down."
+}
+
+test "a ruling needs the cursor to be in a question" {
+  var app = after_typing(each("ab", "ab\n"))
+  app.perform(each(:ask_for_second, :withdraw_or_restore))
+  expect app.notice_text() == not_in_question and app.asking_for_second is none
+}
+
+test "a new key keeps the question's rulings, unless it's the second answer" {
+  var app = class_at_first_question()
+  app.accept("c")
+  app.move_to(key_row, 0)
+  app.type_text("d")
+  expect app.sheet.questions[0] == Question { key: :d, second: :c }
+  expect app.notice_text()
+    == "Q1 key changed from A to D. Marks: 1 up, 1 down. Average: 75% to 75%."
+  app.type_text("<c")
+  expect app.sheet.questions[0] == Question { key: :c }
+}

@@ -4,7 +4,7 @@ import unicode
 import extra/tui { Frame, Style }
 import ./analysis { Item, Verdict }
 import ./app { App, Cursor, key_row, name_column }
-import ./sheet { Pupil, Question, highest_mark, mark }
+import ./sheet { Pupil, Question, before_rulings }
 import ./wording
 
 // The question numbers, the key and a line.
@@ -16,6 +16,7 @@ const footer_height = 4
 const plain = Style {}
 const faint = Style { dim: true }
 const heading = Style { bold: true }
+const struck_out = Style { dim: true, strike: true }
 const key_style = Style { color: :cyan, bold: true }
 
 // The first pupil and the first question that are in view.
@@ -112,8 +113,13 @@ fn draw_header(edit frame: Frame, app: App, layout: Layout) {
       edit frame,
       column,
       1,
-      question.key.symbol,
-      under_cursor(app, key_row, column, key_style),
+      wording.accepted(question),
+      under_cursor(
+        app,
+        key_row,
+        column,
+        if question.is_withdrawn { struck_out } else { key_style },
+      ),
     )
   }
 
@@ -123,6 +129,7 @@ fn draw_header(edit frame: Frame, app: App, layout: Layout) {
   }
 
   layout.put_mark(edit frame, 0, 1, "Mark", heading)
+  if app.sheet.has_rulings() { layout.put_mark(edit frame, 1, 1, "Was", faint) }
   frame.put(0, 2, "─".repeat(frame.columns), faint)
 }
 
@@ -172,8 +179,14 @@ fn answer_cell(questions: [Question], pupils: [Pupil], row: Int, column: Int) ->
   question = questions.get(column) else return (" ", plain)
   answer = pupils.get(row)?.answers[column] else :untyped
   if answer is :blank | :untyped { return (answer.symbol, faint) }
-  if question.accepts(answer) { return (answer.symbol, Style { color: :green }) }
-  (answer.symbol.lower_ascii(), Style { color: :red })
+  if question.accepts(answer) {
+    return (answer.symbol, if question.is_withdrawn { struck_out } else { Style { color: :green } })
+  }
+
+  (
+    answer.symbol.lower_ascii(),
+    if question.is_withdrawn { struck_out } else { Style { color: :red } },
+  )
 }
 
 fn draw_marks(edit frame: Frame, questions: [Question], pupil: Pupil, layout: Layout, y: Int) {
@@ -186,13 +199,11 @@ fn draw_marks(edit frame: Frame, questions: [Question], pupil: Pupil, layout: La
     )
   }
 
-  layout.put_mark(
-    edit frame,
-    0,
-    y,
-    "{mark(questions, pupil.answers)}/{highest_mark(questions)}",
-    heading,
-  )
+  layout.put_mark(edit frame, 0, y, wording.mark_out_of(questions, pupil.answers), heading)
+  as_set = before_rulings(questions)
+  if as_set != questions {
+    layout.put_mark(edit frame, 1, y, wording.mark_out_of(as_set, pupil.answers), faint)
+  }
 }
 
 fn draw_footer(edit frame: Frame, app: App, layout: Layout, top: Int) {

@@ -77,6 +77,8 @@ pub fn before_rulings(questions: [Question]) -> List<Question> {
   questions.map(question => Question { key: question.key })
 }
 
+pub fn Sheet.has_rulings(self) -> Bool { @questions != before_rulings(@questions) }
+
 pub spec fn earns_mark(question: Question, answer: Answer) -> Bool {
   if question.is_withdrawn or answer is :blank | :untyped { return false }
   question.key == answer or (question.second is some(second) and second == answer)

@@ -20,7 +20,7 @@ pub fn show(edit screen: Screen) {
 
   ui.column(height: :fixed(2), () => finding_lines(screen.app))
   status_line(screen.app)
-  ui.label("Ctrl-Q quit", style: Style { dim: true })
+  ui.label("Ctrl+  A accept 2nd  W withdraw  Q quit", style: Style { dim: true })
   if ui.is_pressed(:char('q'), mods: :ctrl) { ui.quit() }
 }
 
@@ -49,6 +49,9 @@ fn action_for(event: Event, page_rows: Int) -> Action? {
     :key(:page_down, _) => :move_by(page_rows, 0)
     :key(:home, _) => :go_to_start
     :key(:end, _) => :go_to_end
+    :key(:char('a'), :ctrl) => :ask_for_second
+    :key(:char('w'), :ctrl) => :withdraw_or_restore
+    :key(:escape, _) => :cancel
     else => none
   }
 }
@@ -68,6 +71,13 @@ fn finding_lines(app: App) {
 }
 
 fn status_line(app: App) {
+  if app.asking_for_second is some(column) {
+    return ui.label(
+      "Second answer for Q{column + 1}? Type its letter, Backspace for none, or Esc to cancel.",
+      style: Style { reverse: true },
+    )
+  }
+
   notice = app.notice else return ui.label(hint(app.place()))
   ui.label(notice.text, style: Style {
     color: if notice.is_warning { :yellow } else { :green },

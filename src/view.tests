@@ -5,6 +5,8 @@ import ./sheet { Sheet }
 const up = "\x1b[A"
 const left = "\x1b[D"
 const home = "\x1b[H"
+const ctrl_a = "\x01"
+const ctrl_w = "\x17"
 const page_up = "\x1b[5~"
 
 fn render(edit session: ui.Session, edit screen: Screen) -> tui.Frame {
@@ -65,6 +67,16 @@ test "a key is flagged when the twentieth response is typed, and is left as it w
   expect not lines_after(sheet, "\rdb").any(line => line.contains("KEY?"))
   lines = lines_after(sheet, "\rdbb")
   expect lines[19].starts_with("Checkup KEY?") and lines[2] == "Key A A A _ Mark"
+}
+
+test "after a ruling, each mark is shown beside what it was" {
+  sheet = sheet_of("AB", ["AB", "CB"])
+  expect lines_after(sheet, "\r{ctrl_a}")[22].starts_with("Second answer for Q1?")
+  accepted = lines_after(sheet, "\r{ctrl_a}c")
+  expect accepted[2] == "Key A+C B _ Mark Was"
+    and accepted[4..6] == ["1 A B 2/2 2/2", "2 C B 2/2 1/2"]
+  withdrawn = lines_after(sheet, "\r{ctrl_w}")
+  expect withdrawn[4..6] == ["1 A B 1/1 2/2", "2 c B 1/1 1/2"] and withdrawn[19] == "Checkup out"
 }
 
 test "the end of a long name shows while it's typed" {

@@ -1,6 +1,6 @@
 // Puts the findings into words.
 import ./analysis { Item, Verdict, counted_pupils }
-import ./sheet { Answer, Sheet, highest_mark, mark }
+import ./sheet { Answer, Question, Sheet, highest_mark, mark }
 
 // What goes under a question in the grid.
 pub table tag(verdict: Verdict) -> Str {
@@ -76,5 +76,32 @@ pub fn class_summary(sheet: Sheet) -> Text {
   var text = (sheet.pupils.size - unfinished).with_noun("pupil", "pupils") + " counted"
   if unfinished > 0 { text.add(", {unfinished} unfinished") }
   if average(sheet) is some(share) { text.add(", average {share}") }
+  text
+}
+
+// Such as "B", or "B+C" with a second answer.
+pub fn accepted(question: Question) -> Text {
+  if question.second is some(second) {
+    "{question.key.symbol}+{second.symbol}"
+  } else {
+    question.key.symbol
+  }
+}
+
+// Such as "14/19".
+pub fn mark_out_of(questions: [Question], answers: [Answer]) -> Text {
+  "{mark(questions, answers)}/{highest_mark(questions)}"
+}
+
+// Compares the marks before and after a change to one question.
+pub fn effect_on_marks(was: Sheet, now: Sheet) -> Text {
+  changes = counted_pupils(now)
+    .map(pupil => mark(now.questions, pupil.answers) - mark(was.questions, pupil.answers))
+  var text =
+    "Marks: {changes.count(change => change > 0)} up, {changes.count(change => change < 0)} down."
+  if average(was) is some(before) and average(now) is some(after) {
+    text.add(" Average: {before} to {after}.")
+  }
+
   text
 }
