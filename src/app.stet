@@ -31,10 +31,16 @@ pub type Action =
   | go_to_end
   | ask_for_second
   | withdraw_or_restore
+  | remove
+  | undo
+  | redo
   | cancel
 
 // A message about the last action.
 pub data Notice { text: Text, is_warning: Bool = false }
+
+// A change that undo or redo would make, and where it would put the cursor.
+data Step { change: Change, cursor: Cursor }
 
 pub type App {
   pub readonly sheet: Sheet,
@@ -42,6 +48,8 @@ pub type App {
   pub notice: Notice? = none,
   // The question whose second answer the next letter will be.
   pub readonly asking_for_second: Size? = none,
+  undos: List<Step> = [],
+  redos: List<Step> = [],
 }
 
 // Starts where the typing left off.
@@ -71,6 +79,18 @@ pub fn App.question_at_cursor(self) -> Size? {
 }
 
 pub fn App.perform(edit self, action: Action) {
+  // The key changes only by an edit in the key row, or by undo or redo.
+  claim has_same_key(old @sheet, @sheet)
+    or action is :undo | :redo
+    or (old @cursor.row == key_row
+      and old @asking_for_second is none
+      and action is :type_char(_) | :backspace | :remove)
+
+  // A ruling never alters what the pupils answered.
+  claim if action is :ask_for_second | :withdraw_or_restore or old @asking_for_second is not none {
+    @sheet.pupils == old @sheet.pupils
+  }
+
   @notice = none
   if @asking_for_second.take() is some(column) { return @answer_for_second(column, action) }
 
@@ -84,8 +104,16 @@ pub fn App.perform(edit self, action: Action) {
     :go_to_end => @move_to(@cursor.row, @sheet.questions.size)
     :ask_for_second => @asking_for_second = @question_at_cursor() else return @warn(not_in_question)
     :withdraw_or_restore => @withdraw_or_restore()
+    :remove => @remove()
+    :undo => @undo()
+    :redo => @redo()
     :cancel => {}
   }
+}
+
+spec fn has_same_key(was: Sheet, now: Sheet) -> Bool {
+  was.questions.size == now.questions.size
+    and every at in 0..was.questions.size { was.questions[at].key == now.questions[at].key }
 }
 
 pub fn App.warn(edit self, take text: Text) { @notice = Notice { text, is_warning: true } }
@@ -103,7 +131,43 @@ fn App.move_by(edit self, rows: Int, columns: Int) {
   @move_to(@cursor.row + rows, @cursor.column + columns)
 }
 
-fn App.change(edit self, take change: Change) { _ = @sheet.apply(change) }
+fn App.change(edit self, take change: Change) {
+  @undos.push(Step { change: @sheet.apply(change), cursor: @cursor })
+  @redos.clear()
+}
+
+fn App.undo(edit self) {
+  step = @undos.pop() else return @warn("There's nothing to undo.")
+  @redos.push(@retrace(step))
+  @inform("Undone. Ctrl-Y does it again.")
+}
+
+fn App.redo(edit self) {
+  step = @redos.pop() else return @warn("There's nothing to redo.")
+  @undos.push(@retrace(step))
+  @inform("Done again.")
+}
+
+// Takes the step, and returns the one that leads back.
+fn App.retrace(edit self, take step: Step) -> Step {
+  back = Step { change: @sheet.apply(step.change), cursor: step.cursor }
+  @move_to(step.cursor.row, step.cursor.column)
+  back
+}
+
+// Removes the cursor's pupil, or in the key row, its question.
+fn App.remove(edit self) {
+  Cursor { row, column } = @cursor
+  if @place() is :key(at) {
+    @change(:remove_question(at))
+    @inform("Removed Q{column + 1} and its answers. Ctrl-Z brings them back.")
+  } else if 0 <= row < @sheet.pupils.size {
+    @change(:remove_pupil(Size(row)))
+    @inform("Removed row {row + 1}. Ctrl-Z brings it back.")
+  } else {
+    @warn("Move to a pupil's row, or to a question's key, to remove it.")
+  }
+}
 
 fn App.type_char(edit self, char: Char) {
   match @place() {

@@ -143,3 +143,58 @@ test "a new key keeps the question's rulings, unless it's the second answer" {
   app.type_text("<c")
   expect app.sheet.questions[0] == Question { key: :c }
 }
+
+test "a pupil or a question can be removed, and brought back" {
+  var app = class_at_first_question()
+  app.perform(:remove)
+  expect app.sheet == sheet_of("AB", ["CB", "C-", "DB"])
+  app.move_to(key_row, 0)
+  app.perform(:remove)
+  expect app.sheet == sheet_of("B", ["B", "-", "B"])
+  app.perform(:undo)
+  app.perform(:undo)
+  expect app.sheet == class_at_first_question().sheet and app.place() == :answer(0, 0)
+}
+
+test "undo goes back to the cell that was typed over, and typing again ends the redos" {
+  var app = class_at_first_question()
+  app.type_text("e")
+  app.perform(:undo)
+  expect app.sheet == class_at_first_question().sheet and app.place() == :answer(0, 0)
+  app.type_text("d")
+  app.perform(:redo)
+  expect app.sheet.pupils[0].answers == [:d, :b] and app.notice_text() == "There's nothing to redo."
+}
+
+// Generated characters would seldom be answers, and generated moves would seldom be short.
+type Press = letter(Answer) | other(Char) | arrow(i8, i8) | command(Command)
+type Command = Action where it is not :type_char(_) | :move_by(_, _)
+
+fn App.press(edit self, press: Press) {
+  match press {
+    :letter(answer) => @type_text(answer.symbol)
+    :other(char) => @perform(:type_char(char))
+    :arrow(rows, columns) => @perform(:move_by(Int(rows % 3), Int(columns % 3)))
+    :command(action) => @perform(action)
+  }
+}
+
+test "whatever is pressed, the cursor stays in the grid and all of it can be undone and redone" (
+  presses: List<Press>,
+) {
+  start = each(App.new(Sheet.new()), class_at_first_question())
+  var app = copy start
+  for press in presses {
+    app.press(press)
+    expect key_row <= app.cursor.row <= app.sheet.pupils.size
+    expect name_column <= app.cursor.column <= app.sheet.questions.size
+  }
+
+  app.perform(:cancel)
+  finish = copy app.sheet
+  steps = app.undos.size
+  for _ in 0..steps { app.perform(:undo) }
+  expect app.sheet == start.sheet
+  for _ in 0..steps { app.perform(:redo) }
+  expect app.sheet == finish
+}

@@ -20,7 +20,7 @@ pub fn show(edit screen: Screen) {
 
   ui.column(height: :fixed(2), () => finding_lines(screen.app))
   status_line(screen.app)
-  ui.label("Ctrl+  A accept 2nd  W withdraw  Q quit", style: Style { dim: true })
+  ui.label("Ctrl+  A accept 2nd  W withdraw  D remove  Z undo  Q quit", style: Style { dim: true })
   if ui.is_pressed(:char('q'), mods: :ctrl) { ui.quit() }
 }
 
@@ -51,6 +51,9 @@ fn action_for(event: Event, page_rows: Int) -> Action? {
     :key(:end, _) => :go_to_end
     :key(:char('a'), :ctrl) => :ask_for_second
     :key(:char('w'), :ctrl) => :withdraw_or_restore
+    :key(:char('d'), :ctrl) => :remove
+    :key(:char('z'), :ctrl) => :undo
+    :key(:char('y'), :ctrl) => :redo
     :key(:escape, _) => :cancel
     else => none
   }

@@ -79,6 +79,13 @@ test "after a ruling, each mark is shown beside what it was" {
   expect withdrawn[4..6] == ["1 A B 1/1 2/2", "2 c B 1/1 1/2"] and withdrawn[19] == "Checkup out"
 }
 
+test "Ctrl-D removes a row, Ctrl-Z undoes that, and Ctrl-Y does it again" {
+  keys = "a\rAma\ra\x04"
+  expect lines_after(Sheet.new(), keys)[4] == "1 (next pupil) ·"
+  expect lines_after(Sheet.new(), keys + "\x1a")[4] == "1 Ama A 1/1"
+  expect lines_after(Sheet.new(), keys + "\x1a\x19")[4] == "1 (next pupil) ·"
+}
+
 test "the end of a long name shows while it's typed" {
   keys = "a\rAkosua Frimpomaa Asante"
   expect ui.highlighted_text(frame_after(Sheet.new(), keys)).trim() == "rimpomaa Asante_"
