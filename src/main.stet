@@ -1,6 +1,6 @@
-// checkup
+// checkup FOLDER
 //
-// Shows the grid on the terminal until the user quits.
+// Shows the grid on the terminal until the user quits, and saves it in FOLDER as it changes.
 import cli
 import io
 import screen_io { ScreenIo }
@@ -8,36 +8,91 @@ import terminal
 import extra/term_ui as ui
 import ./app { App }
 import ./sheet { Sheet }
+import ./storage { Problem }
 import ./view { Screen }
 
-// Checks the questions of a multiple-choice test.
-data Options is cli.Cli {}
+// Checks the questions of a multiple-choice test. FOLDER keeps that test's answers, and is made if
+// it's new.
+data Options { folder: cli.File }
+
+Options is cli.Cli { folder as "FOLDER" }
 
 // How long the program has to finish after a signal such as SIGTERM.
 const time_to_stop = 5s
 
+const save_delay = 500ms
+
+// `saved` is the sheet that the folder holds.
+type State { screen: Screen, saved: Sheet }
+
+fn State.is_saved(self) -> Bool { @screen.app.sheet == @saved }
+
+fn State.save(edit self, folder: Path) {
+  // A sheet counts as saved only once it has been.
+  claim if succeeds { @is_saved() } else { @saved == old @saved }
+  claim if succeeds and not (old self).is_saved() { storage.save returned _ }
+
+  if @is_saved() { return }
+  storage.save(folder, @screen.app.sheet)
+  @saved = @screen.app.sheet
+}
+
+// Typing can go on after a failure, and the save is tried again until it works.
+fn autosave(folder: Path, edit state: State) {
+  if (not state.is_saved() or state.screen.save_problem is not none)
+      and ui.every("save", save_delay) {
+    state.screen.save_problem = none
+    state.save(folder) catch e { state.screen.save_problem = "{e.unquoted()}" }
+  }
+}
+
 // Takes over the terminal, runs the view until it ends, and then puts the terminal back.
-fn run_on_screen(edit state: Screen) -> ui.Ending {
+fn run_on_screen(folder: Path, edit state: State) -> ui.Ending {
   options = ui.Options { uses_mouse: false, uses_alt: false }
   (ending, received) = terminal.full_screen(time_to_stop, screen => with ScreenIo = screen.io() {
     ui.run(edit state, options, (edit draft, edit provider) => with ui.View = edit provider {
-      view.show(edit draft)
+      view.show(edit draft.screen)
+      autosave(folder, edit draft)
     })
-  })
+  }) catch e {
+    fail Problem { message: "can't use the terminal: {e}" }
+  }
 
   // If a signal stopped the program, it exits by that signal once main has returned.
   if received is some(signal) { Signals.exit_with_signal(signal) }
   ending
 }
 
-fn main() -> u8 {
-  _ = cli.read<Options>("checkup") catch e { return cli.report(e) }
-  var state = Screen { app: App.new(Sheet.new()) }
-  ending = run_on_screen(edit state) catch e {
-    return io.report(1, "checkup: can't use the terminal: {e}")
+fn save_or_print(folder: Path, edit state: State) {
+  state.save(folder) catch e {
+    Console.print(storage.encode(state.screen.app.sheet))
+    fail Problem {
+      message: "can't save the answers, so they're printed above, to copy into an answers.json: {e}",
+    }
+  }
+}
+
+fn run(folder: Path) -> ui.Ending {
+  _lock = storage.lock(folder)
+  saved = storage.load(folder)
+  var state = State { screen: Screen { app: App.new(saved) }, saved }
+
+  // The work is saved however the screen ends.
+  ending = run_on_screen(folder, edit state) catch problem {
+    save_or_print(folder, edit state)
+    fail problem
   }
 
-  // Save the user's work however it ended, but act on what they chose only after a quit.
+  save_or_print(folder, edit state)
+  ending
+}
+
+fn main() -> u8 {
+  options = cli.read<Options>("checkup") catch e { return cli.report(e) }
+  ending = run(options.folder.path()) catch problem {
+    return io.report(1, "checkup: {problem.message}")
+  }
+
   match ending {
     :quit => 0
     :interrupted => 130  // as a shell reports Ctrl-C

@@ -1,38 +1,76 @@
 // These tests run the real main on a fake terminal. Time is simulated, so waiting takes no time.
 import sockets { FakeSignals }
-import system { FakeEnv, FakeLog, FakeStdin, FakeStdout }
+import system { FakeDisk, FakeEnv, FakeLog, FakeStdin, FakeStdout }
 import unix { FakeTerminal }
+import ./examples { sheet_of }
 
-with Env = FakeEnv.new(),
+with Env = FakeEnv { vars: Map(), arguments: ["quiz"] },
+  Fs, Disk, FileInfo, FileControl = FakeDisk.new(),
   Log = FakeLog.new(),
   Signals = FakeSignals.new(),
   Stdin = FakeStdin { input: [], stays_open: true },
   Stdout, Console = FakeStdout.new(),
   Terminal = FakeTerminal.new()
 
-test "Ctrl-Q quits, and the terminal is put back" {
+const ctrl_q = "\x11"
+
+test "Ctrl-Q saves and quits, the terminal is put back, and the next run carries on" {
   // If the key were lost, the program would rightly keep running.
   run_as_written()
-  Stdin.after(1s, "abc")
-  Stdin.after(2s, "\x11")
+  Stdin.after(1s, "abc\r\rab{ctrl_q}")
   expect main() == 0 and Terminal.mode is :normal
-  expect Stdout.out.contains("Q3")
+  expect storage.load("quiz") == sheet_of("ABC", ["AB."])
+
+  Stdin.after(1s, "d{ctrl_q}")
+  expect main() == 0 and storage.load("quiz") == sheet_of("ABC", ["ABD"])
 }
 
-test "Ctrl-C isn't a success" {
+test "Ctrl-C isn't a success, but the work is saved" {
   run_as_written()
-  Stdin.after(1s, "\x03")
-  expect main() == 130
+  Stdin.after(1s, "ab\x03")
+  expect main() == 130 and storage.load("quiz") == sheet_of("AB", [])
 }
 
-test "the terminal is put back after SIGTERM" {
+test "after SIGTERM or a hangup, the terminal is put back and the work is saved" {
   run_as_written()  // If the signal were lost, the program would rightly keep running.
-  Signals.after(1s, :term)
+  signal = each(unix.SignalKind.term, unix.SignalKind.hup)
+  Stdin.after(1s, "ab")
+  Signals.after(1100ms, signal)
   _ = main()
-  expect Terminal.mode is :normal and Signals.exit_signal == :term
+  expect Terminal.mode is :normal and Signals.exit_signal == signal
+  expect storage.load("quiz") == sheet_of("AB", [])
 }
 
 test "it says so if there's no terminal" {
   Terminal.attached = false
   expect main() == 1 and Log.lines.any(line => line.contains("can't use the terminal"))
+}
+
+test "answers that can't be saved are flagged on the screen, and printed at the end" {
+  run_as_written()
+  io.make_folders("quiz")
+  Fs.free_bytes = 0
+  Stdin.after(1s, "ab")
+  Stdin.after(3s, ctrl_q)
+  expect main() == 1
+  expect Stdout.out.contains("NOT SAVED")
+    and Stdout.out.contains(storage.encode(sheet_of("AB", [])))
+}
+
+test "a file that isn't a valid sheet is left alone" {
+  run_as_written()
+  contents = each(
+    "",
+    "shopping list",
+    `{}`,
+    `{"questions":[{"key":"a"}],"pupils":[{"answers":[]}]}`,
+    `{"questions":[{"key":"blank"}],"pupils":[]}`,
+    `{"questions":[{"key":"a","second":"a"}],"pupils":[]}`,
+    `{"questions":[],"pupils":[],"comments":"from a later version"}`,
+  )
+  io.make_folders("quiz")
+  io.save("quiz/answers.json", contents)
+  Stdin.after(1s, "a{ctrl_q}")
+  expect main() == 1 and io.read_text("quiz/answers.json") == contents
+  expect Log.lines.any(line => line.contains("left alone"))
 }

@@ -1,6 +1,8 @@
 // The answer key, the pupils' answers, and the marks that follow from them.
 part changes
 
+import json { Json }
+
 // What a cell holds. `blank` is a question that the pupil left out, and `untyped` is a cell that
 // the trainee hasn't come to yet.
 pub table Answer | symbol: Str {
@@ -27,13 +29,12 @@ pub data Question { key: Choice, second: Choice? = none, is_withdrawn: Bool = fa
 
 pub data Pupil { name: Text = "", answers: List<Answer> }
 
-pub type Sheet {
-  pub readonly questions: List<Question> = [],
-  pub readonly pupils: List<Pupil> = [],
-}
+pub type Sheet { pub readonly questions: List<Question>, pub readonly pupils: List<Pupil> }
   claim every pupil in @pupils { pupil.answers.size == @questions.size }
 
-pub fn Sheet.new() -> Sheet { Sheet {} }
+pub Sheet is Json { is_saved = true }
+
+pub fn Sheet.new() -> Sheet { Sheet { questions: [], pupils: [] } }
 
 // Returns none unless each pupil has one answer for each question.
 pub fn Sheet.of(take questions: List<Question>, take pupils: List<Pupil>) -> Sheet? {

@@ -6,11 +6,11 @@ import ./app { Action, App, Place }
 import ./grid { Layout, Scroll }
 import ./wording
 
-pub data Screen { app: App, scroll: Scroll = Scroll {} }
+pub data Screen { app: App, scroll: Scroll = Scroll {}, save_problem: Text? = none }
 
 // This runs several times for each key, so the sheet is changed only inside a handler.
 pub fn show(edit screen: Screen) {
-  title_line(screen.app)
+  title_line(screen)
   ui.with_size((width, height) => {
     layout = Layout.new(screen.app, screen.scroll, width, height)
     screen.scroll = layout.scroll
@@ -59,10 +59,18 @@ fn action_for(event: Event, page_rows: Int) -> Action? {
   }
 }
 
-fn title_line(app: App) {
+fn title_line(screen: Screen) {
+  if screen.save_problem is some(problem) {
+    return ui.label("NOT SAVED, still trying: {problem}", style: Style {
+      color: :red,
+      bold: true,
+      reverse: true,
+    })
+  }
+
   ui.row(gap: 2, () => {
     ui.label("Exam Question Checkup", style: Style { bold: true }, width: :fill)
-    ui.label(wording.class_summary(app.sheet))
+    ui.label(wording.class_summary(screen.app.sheet))
   })
 }
 

@@ -1,0 +1,41 @@
+// Keeps a test's sheet in a folder of its own.
+import io
+import json
+import ./sheet { Sheet }
+
+pub data Problem { message: LogLine }
+
+// Makes the folder if it's new, and keeps other runs out of it while the lock is held. Two runs
+// would save over each other's typing.
+pub fn lock(folder: Path) -> io.Lock {
+  {
+    io.make_folders(folder)
+    io.lock("{folder}/", 0s)
+  } catch e {
+    if e.reason is :busy {
+      fail Problem { message: "that test is already open in another window" }
+    }
+
+    fail Problem { message: "can't use the folder: {e}" }
+  }
+}
+
+// Only a missing file gives an empty sheet, since the next save would erase a damaged one.
+pub fn load(folder: Path) -> Sheet {
+  bytes = io.read("{folder}/answers.json") catch e {
+    if e.reason is :missing { return Sheet.new() }
+    fail Problem { message: "can't read the answers: {e}" }
+  }
+
+  json.decode_saved<Sheet>(bytes) catch e {
+    fail Problem { message: "answers.json isn't a valid sheet, so it was left alone: {e}" }
+  }
+}
+
+pub fn save(folder: Path, sheet: Sheet) { io.save("{folder}/answers.json", encode(sheet)) }
+
+pub fn encode(sheet: Sheet) -> Text {
+  claim json.try_decode<Sheet>(result) == sheet
+
+  json.encode(sheet)
+}

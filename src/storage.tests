@@ -1,0 +1,50 @@
+// These tests run whole copies of the program on a simulated machine.
+import server/scenarios {
+  HostProcess, becomes_true, power_loss, read_file, set_disk_fault, start_command, wait,
+}
+import ./examples { sheet_of }
+import ./main
+
+fn open_quiz() -> HostProcess {
+  program = start_command("quiz", has_terminal: true)
+  expect becomes_true(1s, () => program.terminal_output().contains("Key"))
+  program
+}
+
+test "a test that's open can't be opened again until that run has ended" with scenarios {
+  scenarios.run(main.main, autostart: false, () => {
+    first = open_quiz()
+    first.type_text("ab")
+    second = start_command("quiz", has_terminal: true)
+    second.type_text("ddd\x11")
+    expect second.wait_for_exit(1s) == 1
+
+    first.type_text("\x11")
+    expect first.wait_for_exit(1s) == 0
+    third = open_quiz()
+    third.type_text("\rcd\x11")
+    expect third.wait_for_exit(1s) == 0
+    expect read_file("quiz/answers.json") == encode(sheet_of("AB", ["CD"]))
+  })
+}
+
+test "what was typed a second before a power cut survives it" with scenarios {
+  scenarios.run(main.main, autostart: false, () => {
+    open_quiz().type_text("ab\r\rcd")
+    wait(1s)
+    power_loss()
+    expect read_file("quiz/answers.json") == encode(sheet_of("AB", ["CD"]))
+  })
+}
+
+test "a save that fails is reported, and tried again until it works" with scenarios {
+  scenarios.run(main.main, autostart: false, () => {
+    program = open_quiz()
+    set_disk_fault(:full)
+    program.type_text("ab")
+    expect becomes_true(1s, () => program.terminal_output().contains("NOT SAVED"))
+    set_disk_fault(:ok)
+    wait(1s)
+    expect read_file("quiz/answers.json") == encode(sheet_of("AB", []))
+  })
+}
