@@ -24,6 +24,9 @@ pub type Verdict =
   | very_hard
   | sound
 
+// Whether the trainee should look at the question again.
+pub fn Verdict.is_flag(self) -> Bool { self is not :withdrawn | :too_few_pupils | :sound }
+
 pub fn Verdict.wrong_choice(self) -> Choice? {
   if self is :doubtful_key(choice) | :misleads_strongest(choice) | :misleads_class(choice) {
     choice

@@ -7,12 +7,13 @@ import screen_io { ScreenIo }
 import terminal
 import extra/term_ui as ui
 import ./app { App }
+import ./review
 import ./sheet { Sheet }
 import ./storage { Problem }
 import ./view { Screen }
 
-// Checks the questions of a multiple-choice test. FOLDER keeps that test's answers, and is made if
-// it's new.
+// Checks the questions of a multiple-choice test. FOLDER keeps that test's answers and review, and
+// is made if it's new.
 data Options { folder: cli.File }
 
 Options is cli.Cli { folder as "FOLDER" }
@@ -46,12 +47,23 @@ fn autosave(folder: Path, edit state: State) {
   }
 }
 
+fn export_review(folder: Path, edit screen: Screen) {
+  // The notice below would be hidden by an open question.
+  screen.app.perform(:cancel)
+  storage.export_review(folder, review.write(screen.test_name, screen.app.sheet)) catch e {
+    return screen.app.warn("The review wasn't written: {e.unquoted()}")
+  }
+
+  screen.app.inform("Wrote review.txt in {screen.test_name}.")
+}
+
 // Takes over the terminal, runs the view until it ends, and then puts the terminal back.
 fn run_on_screen(folder: Path, edit state: State) -> ui.Ending {
   options = ui.Options { uses_mouse: false, uses_alt: false }
   (ending, received) = terminal.full_screen(time_to_stop, screen => with ScreenIo = screen.io() {
     ui.run(edit state, options, (edit draft, edit provider) => with ui.View = edit provider {
       view.show(edit draft.screen)
+      if ui.is_pressed(:char('e'), mods: :ctrl) { export_review(folder, edit draft.screen) }
       autosave(folder, edit draft)
     })
   }) catch e {
@@ -72,10 +84,10 @@ fn save_or_print(folder: Path, edit state: State) {
   }
 }
 
-fn run(folder: Path) -> ui.Ending {
+fn run(folder: Path, test_name: Str) -> ui.Ending {
   _lock = storage.lock(folder)
   saved = storage.load(folder)
-  var state = State { screen: Screen { app: App.new(saved) }, saved }
+  var state = State { screen: Screen { app: App.new(saved), test_name }, saved }
 
   // The work is saved however the screen ends.
   ending = run_on_screen(folder, edit state) catch problem {
@@ -89,7 +101,7 @@ fn run(folder: Path) -> ui.Ending {
 
 fn main() -> u8 {
   options = cli.read<Options>("checkup") catch e { return cli.report(e) }
-  ending = run(options.folder.path()) catch problem {
+  ending = run(options.folder.path(), options.folder.text()) catch problem {
     return io.report(1, "checkup: {problem.message}")
   }
 

@@ -12,6 +12,7 @@ with Env = FakeEnv { vars: Map(), arguments: ["quiz"] },
   Stdout, Console = FakeStdout.new(),
   Terminal = FakeTerminal.new()
 
+const ctrl_e = "\x05"
 const ctrl_q = "\x11"
 
 test "Ctrl-Q saves and quits, the terminal is put back, and the next run carries on" {
@@ -73,4 +74,21 @@ test "a file that isn't a valid sheet is left alone" {
   Stdin.after(1s, "a{ctrl_q}")
   expect main() == 1 and io.read_text("quiz/answers.json") == contents
   expect Log.lines.any(line => line.contains("left alone"))
+}
+
+test "Ctrl-E writes the review of what's on the screen" {
+  run_as_written()
+  Stdin.after(1s, "ab\r\rac{ctrl_e}")
+  Stdin.after(2s, ctrl_q)
+  expect main() == 0 and Stdout.out.contains("Wrote review.txt in quiz.")
+  expect io.read_text("quiz/review.txt") == review.write("quiz", sheet_of("AB", ["AC"]))
+}
+
+test "it says so if the review can't be written" {
+  run_as_written()
+  io.make_folders("quiz/review.txt")
+  Stdin.after(1s, "ab{ctrl_e}")
+  Stdin.after(2s, ctrl_q)
+  expect main() == 0 and Stdout.out.contains("review wasn't written")
+  expect not Stdout.out.contains("Wrote")
 }

@@ -2,7 +2,7 @@
 import ./sheet { Answer, Pupil, Question, mark, marks_earned, earns_mark }
 
 // The share of the class at each end that item analysis usually compares.
-const end_percent = 27
+pub const end_percent = 27
 
 // From lowest to highest.
 pub type Group = weakest | middle | strongest

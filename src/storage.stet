@@ -39,3 +39,5 @@ pub fn encode(sheet: Sheet) -> Text {
 
   json.encode(sheet)
 }
+
+pub fn export_review(folder: Path, review: Str) { io.save("{folder}/review.txt", review) }

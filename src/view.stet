@@ -6,7 +6,12 @@ import ./app { Action, App, Place }
 import ./grid { Layout, Scroll }
 import ./wording
 
-pub data Screen { app: App, scroll: Scroll = Scroll {}, save_problem: Text? = none }
+pub data Screen {
+  app: App,
+  test_name: Text = "",
+  scroll: Scroll = Scroll {},
+  save_problem: Text? = none,
+}
 
 // This runs several times for each key, so the sheet is changed only inside a handler.
 pub fn show(edit screen: Screen) {
@@ -20,7 +25,10 @@ pub fn show(edit screen: Screen) {
 
   ui.column(height: :fixed(2), () => finding_lines(screen.app))
   status_line(screen.app)
-  ui.label("Ctrl+  A accept 2nd  W withdraw  D remove  Z undo  Q quit", style: Style { dim: true })
+  ui.label("Ctrl+  A accept 2nd  W withdraw  E export  D remove  Z undo  Q quit", style: Style {
+    dim: true,
+  })
+
   if ui.is_pressed(:char('q'), mods: :ctrl) { ui.quit() }
 }
 
@@ -69,7 +77,7 @@ fn title_line(screen: Screen) {
   }
 
   ui.row(gap: 2, () => {
-    ui.label("Exam Question Checkup", style: Style { bold: true }, width: :fill)
+    ui.label("Checkup: {screen.test_name}", style: Style { bold: true }, width: :fill)
     ui.label(wording.class_summary(screen.app.sheet))
   })
 }

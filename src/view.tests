@@ -14,7 +14,7 @@ fn render(edit session: ui.Session, edit screen: Screen) -> tui.Frame {
 }
 
 fn frame_after(take sheet: Sheet, keys: Str) -> tui.Frame {
-  var screen = Screen { app: App.new(sheet) }, session = ui.Session.new((80, 24))
+  var screen = Screen { app: App.new(sheet), test_name: "quiz" }, session = ui.Session.new((80, 24))
   _ = render(edit session, edit screen)
   session.send_keys(keys, uses_alt: false)
   render(edit session, edit screen)
@@ -48,7 +48,7 @@ test "the key row stays in view as the pupils and questions scroll" {
 
 test "under each question are the number right, each group's choices and a verdict" {
   lines = lines_after(class_of("BBBBAC", "BBBBAACD", "ACDAC-"), "\r")
-  expect lines[0] == "Exam Question Checkup 20 pupils counted, average 42%"
+  expect lines[0] == "Checkup: quiz 20 pupils counted, average 42%"
   expect lines[12..20] == [
     "Right, out of 20 5 14 6",
     "Strongest|weakest 6|6 10|10 3|4",

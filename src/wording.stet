@@ -1,6 +1,13 @@
 // Puts the findings into words.
 import ./analysis { Item, Verdict, counted_pupils }
+import ./ranking
 import ./sheet { Answer, Question, Sheet, highest_mark, mark }
+
+pub const method =
+  "For each question, the pupils with full rows are ranked by their marks on the other questions. "
+    + "The strongest and weakest are the top and bottom {ranking.end_percent}%, and pupils who tie stay together. "
+    + "A key is doubted only once {analysis.min_responses_to_doubt_key} pupils have chosen a letter. "
+    + "A flag is a reason to reread the question, and nothing is changed for you."
 
 // What goes under a question in the grid.
 pub table tag(verdict: Verdict) -> Str {

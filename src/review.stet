@@ -1,0 +1,114 @@
+// The review that's exported: plain text, to print or to hand to a tutor.
+import unicode
+import extra/tui
+import ./analysis { Item }
+import ./sheet { Answer, Question, Sheet, before_rulings, highest_mark, mark }
+import ./wording
+
+const line_width = 78
+
+pub fn write(test_name: Str, sheet: Sheet) -> Text {
+  items = analysis.examine_all(sheet)
+  questions = sheet.questions.size.with_noun("question", "questions")
+  var sections: List<Text> = [
+    paragraph("Exam Question Checkup: {test_name}") + paragraph(
+      "{questions}, marked out of {highest_mark(sheet.questions)}. {wording.class_summary(sheet)}."
+    ),
+    heading("Questions to look at") + flagged(items),
+    heading("Rulings") + rulings(sheet.questions),
+  ]
+
+  answers = wording.listed_answers(sheet)
+  for column, item in items {
+    sections.push(details(column, sheet.questions[column], item, answers))
+  }
+
+  sections.push(heading("Marks") + marks(sheet))
+  sections.push(heading("How to read this") + paragraph(wording.method))
+  sections.join("\n")
+}
+
+fn heading(title: Str) -> Text { "{title}\n{"-".repeat(title.size)}\n" }
+
+fn paragraph(text: Str) -> Text {
+  rows = tui.wrap([tui.Run { text }], line_width)
+  rows.map(row => "{row.map(run => run.text).join("").trim_end()}\n").join("")
+}
+
+fn or_none(take text: Text) -> Text {
+  if text.is_empty() { "None.\n" } else { text }
+}
+
+fn flagged(items: [Item]) -> Text {
+  var text = ""
+  for column, item in items {
+    if item.verdict.is_flag() { text.add(paragraph("Q{column + 1} {wording.finding(item)}")) }
+  }
+
+  or_none(text)
+}
+
+fn rulings(questions: [Question]) -> Text {
+  var text = ""
+  for column, question in questions {
+    if question.is_withdrawn {
+      text.add("Q{column + 1} is withdrawn.\n")
+    } else if question.second is some(second) {
+      text.add("Q{column + 1} accepts {second.symbol} as well as {question.key.symbol}.\n")
+    }
+  }
+
+  or_none(text)
+}
+
+fn details(column: Size, question: Question, item: Item, answers: [Answer]) -> Text {
+  tallies = [item.everyone, item.strongest, item.weakest]
+  var rows: List<List<Text>> = [["", "Class", "Strongest", "Weakest"]]
+  rows.push(table_row("pupils", tallies.map(tally => "{tally.size}")))
+  for answer in answers {
+    label = wording.answer_label(answer) + if question.accepts(answer) { " (right)" } else { "" }
+    rows.push(table_row(label, tallies.map(tally => "{tally.count(answer)}")))
+  }
+
+  rows.push(table_row("share right", tallies.map(tally => if tally.size == 0 {
+    "-"
+  } else {
+    wording.percent(tally.right, tally.size)
+  })))
+
+  heading("Q{column + 1}, key {wording.accepted(question)}")
+    + unicode.format_table(rows, [:left, :right, :right, :right])
+    + paragraph(wording.finding(item))
+}
+
+fn table_row(take label: Text, take cells: List<Text>) -> List<Text> {
+  cells.insert(0, label)
+  cells
+}
+
+fn marks(sheet: Sheet) -> Text {
+  out_of = highest_mark(sheet.questions)
+  as_set = before_rulings(sheet.questions)
+  var rows: List<List<Text>> = [["Row", "Pupil", "Mark", "Percent"]]
+  if sheet.has_rulings() { rows[0].push("Before rulings") }
+  for row, pupil in sheet.pupils {
+    var cells: List<Text> = ["{row + 1}", pupil.name]
+    if pupil.is_finished() {
+      cells.push(wording.mark_out_of(sheet.questions, pupil.answers))
+      cells.push(
+        if out_of == 0 {
+          "-"
+        } else {
+          wording.percent(mark(sheet.questions, pupil.answers), out_of)
+        }
+      )
+      if sheet.has_rulings() { cells.push(wording.mark_out_of(as_set, pupil.answers)) }
+    } else {
+      cells.push("unfinished")
+    }
+
+    rows.push(cells)
+  }
+
+  unicode.format_table(rows, [:right, :left, :right, :right, :right])
+}
