@@ -162,6 +162,13 @@ fn answers_in(group: ranking.Group, groups: [ranking.Group], answers: [Answer]) 
   chosen
 }
 
+// The columns of the questions that need another look.
+pub fn flagged_columns(items: [Item]) -> List<Size> {
+  List
+    .filled_by(items.size, column => Size(column))
+    .filter(column => items[column].verdict.is_flag())
+}
+
 pub fn examine_all(sheet: Sheet) -> List<Item> {
   List.filled_by(sheet.questions.size, column => examine(sheet, column))
 }

@@ -1,6 +1,7 @@
 // The sheet with a cursor on it, and all that the trainee can do there. This module knows nothing
 // about the screen or the disk.
 import unicode
+import ./analysis
 import ./sheet { Answer, Change, Choice, Pupil, Question, Sheet, choice_of }
 import ./wording
 
@@ -29,6 +30,7 @@ pub type Action =
   | move_by(rows: Int, columns: Int)
   | go_to_start
   | go_to_end
+  | go_to_next_flag
   | ask_for_second
   | withdraw_or_restore
   | remove
@@ -102,6 +104,7 @@ pub fn App.perform(edit self, action: Action) {
     :move_by(rows, columns) => @move_by(rows, columns)
     :go_to_start => @move_to(@cursor.row, name_column)
     :go_to_end => @move_to(@cursor.row, @sheet.questions.size)
+    :go_to_next_flag => @go_to_next_flag()
     :ask_for_second => @asking_for_second = @question_at_cursor() else return @warn(not_in_question)
     :withdraw_or_restore => @withdraw_or_restore()
     :remove => @remove()
@@ -129,6 +132,14 @@ fn App.move_to(edit self, row: Int, column: Int) {
 
 fn App.move_by(edit self, rows: Int, columns: Int) {
   @move_to(@cursor.row + rows, @cursor.column + columns)
+}
+
+// Goes round to the first flag after the last.
+fn App.go_to_next_flag(edit self) {
+  flagged = analysis.flagged_columns(analysis.examine_all(@sheet))
+  first = flagged.first() else return @inform("No question is flagged.")
+  next = flagged.first_where(column => column > @cursor.column) else first
+  @move_to(@cursor.row, next)
 }
 
 fn App.change(edit self, take change: Change) {

@@ -198,3 +198,15 @@ test "whatever is pressed, the cursor stays in the grid and all of it can be und
   for _ in 0..steps { app.perform(:redo) }
   expect app.sheet == finish
 }
+
+test "the flagged questions can be visited in turn" {
+  var app = App.new(sheet_of("AAA", ["AAA", "AAA", "AAA", "AAA", "ABA"]))
+  for column in [0, 2, 0] {
+    app.perform(:go_to_next_flag)
+    expect app.question_at_cursor() == column
+  }
+
+  var small = class_at_first_question()
+  small.perform(:go_to_next_flag)
+  expect small.notice_text() == "No question is flagged." and small.question_at_cursor() == 0
+}

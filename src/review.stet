@@ -40,12 +40,9 @@ fn or_none(take text: Text) -> Text {
 }
 
 fn flagged(items: [Item]) -> Text {
-  var text = ""
-  for column, item in items {
-    if item.verdict.is_flag() { text.add(paragraph("Q{column + 1} {wording.finding(item)}")) }
-  }
-
-  or_none(text)
+  findings = analysis.flagged_columns(items)
+    .map(column => paragraph("Q{column + 1} {wording.finding(items[column])}"))
+  or_none(findings.join(""))
 }
 
 fn rulings(questions: [Question]) -> Text {

@@ -57,6 +57,7 @@ fn action_for(event: Event, page_rows: Int) -> Action? {
     :key(:page_down, _) => :move_by(page_rows, 0)
     :key(:home, _) => :go_to_start
     :key(:end, _) => :go_to_end
+    :key(:char('f'), :ctrl) => :go_to_next_flag
     :key(:char('a'), :ctrl) => :ask_for_second
     :key(:char('w'), :ctrl) => :withdraw_or_restore
     :key(:char('d'), :ctrl) => :remove
@@ -82,9 +83,10 @@ fn title_line(screen: Screen) {
   })
 }
 
-// Explains the verdict on the question that the cursor is in.
+// Explains the verdict on the question that the cursor is in, or else lists the flags.
 fn finding_lines(app: App) {
-  column = app.question_at_cursor() else return
+  column =
+    app.question_at_cursor() else return ui.text(wording.overview(analysis.examine_all(app.sheet)))
   item = analysis.examine(app.sheet, column)
   ui.text("Q{column + 1} {wording.finding(item)}", style: grid.verdict_style(item.verdict))
 }

@@ -86,6 +86,12 @@ test "Ctrl-D removes a row, Ctrl-Z undoes that, and Ctrl-Y does it again" {
   expect lines_after(Sheet.new(), keys + "\x1a\x19")[4] == "1 (next pupil) ·"
 }
 
+test "between rows, the flagged questions are listed with the doubtful keys first" {
+  sheet = sheet_of("AAA", List.filled(10, "AAB"[..]) + List.filled(10, "A-C"[..]))
+  expect lines_after(sheet, "")[20] == "To look at (Ctrl-F): Q3 KEY?, Q1 easy"
+  expect lines_after(sheet, "\x06")[20].starts_with("Q1 Too easy")
+}
+
 test "the end of a long name shows while it's typed" {
   keys = "a\rAkosua Frimpomaa Asante"
   expect ui.highlighted_text(frame_after(Sheet.new(), keys)).trim() == "rimpomaa Asante_"

@@ -112,3 +112,12 @@ pub fn effect_on_marks(was: Sheet, now: Sheet) -> Text {
 
   text
 }
+
+// Lists the flagged questions, since they may be out of view. The doubtful keys come first.
+pub fn overview(items: [Item]) -> Text {
+  flagged = analysis.flagged_columns(items)
+    .sorted_by(column => items[column].verdict is not :doubtful_key(_))
+  if flagged.is_empty() { return "" }
+  "To look at (Ctrl-F): "
+    + flagged.map(column => "Q{column + 1} {tag(items[column].verdict)}").join(", ")
+}
