@@ -11,11 +11,38 @@ pub data Screen {
   test_name: Text = "",
   scroll: Scroll = Scroll {},
   save_problem: Text? = none,
+  shows_help: Bool = false,
 }
+
+const help: Str = embed "help.txt"
+
+// The least that shows the frozen rows with two pupils and two questions between them.
+const min_width = 50
+const min_height = 20
 
 // This runs several times for each key, so the sheet is changed only inside a handler.
 pub fn show(edit screen: Screen) {
+  if ui.is_pressed(:char('q'), mods: :ctrl) { ui.quit() }
+  ui.with_size((width, height) => {
+    if width < min_width or height < min_height {
+      // Keys do nothing here, since their effect couldn't be seen.
+      ui.text(
+        "Please make the window at least {min_width} by {min_height}, or press Ctrl-Q to quit."
+      )
+    } else if screen.shows_help {
+      help_page(edit screen)
+    } else {
+      grid_page(edit screen)
+    }
+  })
+
+  // Ctrl-Z means undo, so it mustn't suspend the program when the grid isn't there to take it.
+  _ = ui.is_pressed(:char('z'), mods: :ctrl)
+}
+
+fn grid_page(edit screen: Screen) {
   title_line(screen)
+  if ui.is_pressed(:char('?')) or ui.is_pressed(:function(1)) { screen.shows_help = true }
   ui.with_size((width, height) => {
     layout = Layout.new(screen.app, screen.scroll, width, height)
     screen.scroll = layout.scroll
@@ -25,11 +52,19 @@ pub fn show(edit screen: Screen) {
 
   ui.column(height: :fixed(2), () => finding_lines(screen.app))
   status_line(screen.app)
-  ui.label("Ctrl+  A accept 2nd  W withdraw  E export  D remove  Z undo  Q quit", style: Style {
-    dim: true,
-  })
+  ui.label(
+    "? help  ^Q quit  ^A accept 2nd  ^W withdraw  ^E export  ^Z undo  (^ is Ctrl)",
+    style: Style { dim: true },
+  )
+}
 
-  if ui.is_pressed(:char('q'), mods: :ctrl) { ui.quit() }
+fn help_page(edit screen: Screen) {
+  title_line(screen)
+  ui.scroll("help", () => ui.text(help))
+  ui.label("Press Esc to go back.", style: Style { dim: true })
+  if ui.is_pressed(:escape) or ui.is_pressed(:enter) or ui.is_pressed(:char('?')) {
+    screen.shows_help = false
+  }
 }
 
 fn handle(edit app: App, event: Event, page_rows: Int) -> Bool {

@@ -92,6 +92,62 @@ test "between rows, the flagged questions are listed with the doubtful keys firs
   expect lines_after(sheet, "\x06")[20].starts_with("Q1 Too easy")
 }
 
+test "the help fits a usual terminal, and keys typed there don't reach the grid" {
+  lines = lines_after(Sheet.new(), "a?b")
+  expect lines[1].starts_with("Type the key") and lines[21].starts_with("A flag is a reason")
+  expect lines_after(Sheet.new(), "a?b\x1bc")[2] == "Key A C _ Mark"
+}
+
+test "a window that's too small says so, and takes no answers" {
+  var screen = Screen { app: App.new(Sheet.new()) }
+  var session = ui.Session.new(each((49, 24), (80, 19)))
+  _ = render(edit session, edit screen)
+  session.send_keys("abc")
+  expect render(edit session, edit screen).text().contains("make the window")
+  expect screen.app.sheet == Sheet.new()
+}
+
+type TestKey = Int where 0 <= it < 22
+
+test "whatever is pressed, the cursor is in view" (
+  keys: List<TestKey>,
+  extra_width: u8,
+  extra_height: u8,
+) {
+  typed = [
+    "a",
+    "e",
+    "界",
+    " ",
+    "\r",
+    "\x7f",
+    "\x1b[3~",
+    up,
+    "\x1b[B",
+    "\x1b[C",
+    left,
+    home,
+    "\x1b[F",
+    page_up,
+    "\x1b[6~",
+    ctrl_a,
+    ctrl_w,
+    "\x04",
+    "\x06",
+    "\x19",
+    "\x1a",
+    "\t",
+  ]
+  var screen = Screen { app: App.new(sheet_of("ABCD", ["ABCD", "AB-E", "BBB."])) }
+  var session = ui.Session.new((min_width + extra_width / 8, min_height + extra_height / 64))
+  _ = render(edit session, edit screen)
+  for key in keys {
+    session.send_keys(typed[key])
+    rows = render(edit session, edit screen).runs()
+    expect rows[..rows.size - 2].sum(row => row.count(run => run.style.reverse)) == 1
+  }
+}
+
 test "the end of a long name shows while it's typed" {
   keys = "a\rAkosua Frimpomaa Asante"
   expect ui.highlighted_text(frame_after(Sheet.new(), keys)).trim() == "rimpomaa Asante_"
