@@ -192,6 +192,12 @@ fn App.type_char(edit self, char: Char) {
       key = choice_of(char) else return @warn("A key is a letter from A to E.")
       answers = @sheet.pupils.map(_ => Answer.untyped)
       @change(:insert_question(@sheet.questions.size, Question { key }, answers))
+      if not @sheet.pupils.is_empty() {
+        @warn(
+          "Added Q{@sheet.questions.size}. Each row needs an answer to it before it counts. Ctrl-Z undoes."
+        )
+      }
+
       @move_by(0, 1)
     }
     :answer(row, column) => {

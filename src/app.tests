@@ -53,7 +53,7 @@ test "a question can be added later, and Backspace never removes one that has an
   var app = App.new(sheet_of("A", ["B"]))
   app.move_to(key_row, 1)
   app.type_text("c")
-  expect app.sheet == sheet_of("AC", ["B."])
+  expect app.sheet == sheet_of("AC", ["B."]) and app.notice_text().starts_with("Added Q2.")
   app.type_text("<<<")
   app.perform(:go_to_end)
   app.type_text("<")

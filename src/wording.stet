@@ -51,11 +51,12 @@ pub fn finding(item: Item) -> Text {
   }
 
   // Otherwise the lack of a flag would pass for a key that had been checked.
-  if analysis.has_enough_to_doubt_key(everyone, strongest) {
-    text
-  } else {
-    "{text} Too few responses to check the key."
+  if analysis.has_enough_to_doubt_key(everyone, strongest) { return text }
+  if everyone.responses() < analysis.min_responses_to_doubt_key {
+    return "{text} Too few responses to check the key."
   }
+
+  "{text} Too few strong pupils to check the key."
 }
 
 // The answers to list under each question. Most tests stop at D, so E is listed only if it's used.

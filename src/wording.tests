@@ -37,3 +37,8 @@ test "E is listed only if the key or a pupil has it" {
   expect listed_answers(sheet_of("AE", ["CD"])).has(:e)
     and listed_answers(sheet_of("AB", ["CE"])).has(:e)
 }
+
+test "a large class with hardly any strongest group is told that instead" {
+  expect finding_for("BBBB", "", "A".repeat(20))
+    .ends_with("Too few strong pupils to check the key.")
+}
