@@ -1,0 +1,80 @@
+#!/usr/bin/env python3
+"""Finishes typing a whole year group's papers into the built $PROGRAM, and checks its review.
+
+The program has no limit on size, so this is about the most that anyone would type: 500 pupils and
+60 questions. The window is then closed without quitting, which must lose nothing.
+"""
+import fcntl
+import json
+import os
+import pty
+import random
+import re
+import struct
+import subprocess
+import termios
+import threading
+import time
+
+PUPILS, ALREADY_SAVED, QUESTIONS, MISKEYED = 500, 490, 60, 17
+
+rng = random.Random(1)
+truth = [rng.choice("abcd") for _ in range(QUESTIONS)]
+key = list(truth)
+key[MISKEYED] = "a" if truth[MISKEYED] != "a" else "b"
+rows = []
+for _ in range(PUPILS):
+    skill = rng.random()
+    rows.append([right if rng.random() < skill else rng.choice("abcd") for right in truth])
+
+os.mkdir("year")
+with open("year/answers.json", "w") as file:
+    pupils = [{"name": f"P{n}", "answers": rows[n]} for n in range(ALREADY_SAVED)]
+    json.dump({"questions": [{"key": letter} for letter in key], "pupils": pupils}, file)
+
+keyboard, terminal = pty.openpty()
+fcntl.ioctl(terminal, termios.TIOCSWINSZ, struct.pack("4H", 24, 80, 0, 0))
+program = subprocess.Popen(
+    [os.environ["PROGRAM"], "year"],
+    stdin=terminal,
+    stdout=terminal,
+    start_new_session=True,
+    preexec_fn=lambda: fcntl.ioctl(0, termios.TIOCSCTTY, 0),
+)
+os.close(terminal)
+
+
+def read_until(text):
+    seen = b""
+    while text not in seen:
+        seen = seen[-100:] + os.read(keyboard, 65536)
+
+
+def type_text(text):
+    data = text.encode()
+    while data:
+        data = data[os.write(keyboard, data):]
+
+
+read_until(b"Key")
+started = time.monotonic()
+keys = "".join(f"P{n}\r{''.join(rows[n])}\r" for n in range(ALREADY_SAVED, PUPILS))
+threading.Thread(target=type_text, args=(keys + "\x05",), daemon=True).start()
+read_until(b"review.txt")
+print(f"{(time.monotonic() - started) / len(keys) * 1000:.2f} ms for each key")
+
+with open("year/review.txt") as file:
+    review = file.read()
+assert set(re.findall(r"^Q(\d+) Check the key", review, re.M)) == {str(MISKEYED + 1)}
+marks = [int(mark) for mark in re.findall(rf"^ *\d+  P\d+ +(\d+)/{QUESTIONS} ", review, re.M)]
+assert marks == [sum(given == right for given, right in zip(row, key)) for row in rows]
+
+type_text("Last\rs")
+read_until(b"from A to E")
+os.close(keyboard)
+program.wait(30)
+with open("year/answers.json") as file:
+    saved = json.load(file)
+assert [question["key"] for question in saved["questions"]] == key
+assert [pupil["answers"] for pupil in saved["pupils"][:-1]] == rows
+assert saved["pupils"][-1]["name"] == "Last"
