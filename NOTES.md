@@ -14,3 +14,18 @@
 5. A key is flagged as doubtful only with enough responses.
 6. The key changes only when I change it.
 7. What I've typed isn't lost: a slip can be undone, and my work is saved or I'm told that it isn't.
+
+## Other rules that a user would notice
+- A tie that reaches into both the top and the bottom 27% stays in the middle, unless it's the class's best or worst score. If the whole class ties, there's no strongest or weakest group.
+- A withdrawn question is left out of the ranking for the others, and a second answer counts in it. Its counts are still shown, and its cells still have to be typed for a row to be full.
+- A question has one second answer at most, so another replaces it. Making the second answer the key drops the old key.
+- "Was", and "Before rulings" in the review, is the mark under today's key with no second answers or withdrawals.
+- If two wrong letters drew equally many pupils, the earlier one is named. Percentages are rounded to the nearest whole, with a half going up.
+- The counts for E are shown only if the key or a pupil has an E.
+- Typing stops at the end of a row until Enter is pressed, so that a skipped or doubled letter is noticed. Pasted text is refused.
+- A letter after the last key adds a question, which makes every row unfinished until it's filled in.
+- A sheet reopens at its first untyped cell. Undo goes back only to the start of the session.
+- Work is saved within about half a second, and again on leaving. A failed save is shown at the top and tried again. If the last one fails too, the sheet is printed and the exit code is 1.
+- An answers.json that can't be read is never overwritten, and a test can be open in only one window.
+- Exporting replaces the folder's review.txt.
+- The grid needs a window of 50 by 20. In a smaller one, nothing can be typed.
