@@ -139,10 +139,6 @@ pub fn examine(sheet: Sheet, column: Size) -> Item {
   pupils = counted_pupils(sheet)
   groups = ranking.groups_for(column, sheet.questions, pupils)
   answers = pupils.map(pupil => pupil.answers[column])
-  prove answers.size - answers.count(answer => answer == :blank)
-    == answers.count(answer => answer != :blank)
-  prove answers.count(answer => answer != :blank)
-    == pupils.count(pupil => pupil.answers[column] != :blank)
   prove pupils.count(pupil => pupil.answers[column] != :blank) == sheet.pupils.count(
     pupil => not pupil.answers.has(:untyped) and pupil.answers[column] != :blank
   )

@@ -96,7 +96,4 @@ pub proof fn own_mark_is_left_out(
     marks_on_others(column, questions, pupils[row].answers)
       == marks_on_others(column, other_questions, other_pupils[row].answers)
   }
-
-  prove pupils.map(pupil => mark_without(column, questions, pupil.answers))
-    == other_pupils.map(pupil => mark_without(column, other_questions, pupil.answers))
 }
