@@ -61,7 +61,7 @@ Under a question, `10|6` means 10 of the strongest pupils and 6 of the weakest. 
 
 ## What's proved
 - A pupil's mark is the number of questions, not withdrawn, where they chose the key or the second answer. It's never above what the test is out of.
-- Accepting a second answer where there was none adds one mark for those who chose it, and costs nobody a mark. No ruling alters a pupil's answers.
+- On a question that counts and had no second answer, accepting one adds one mark for those who chose it, and costs nobody a mark. No ruling alters a pupil's answers.
 - The ranking for a question is the same whatever that question's key, rulings and answers are.
 - In that ranking, equal scores are in the same group, and nobody is in a lower group than a pupil who scored less.
 - The number who got a question right is counted from just the full rows.
