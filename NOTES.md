@@ -5,6 +5,7 @@
 - **Who are "the strongest and weakest"?** Taken as the top and bottom 27%, as is usual in item analysis, widened so that no tie is split.
 - **Does a half-typed or absent pupil count?** Taken as no: a pupil counts once every cell of the row is typed. A question that the pupil left out is typed as a blank, and counts as wrong.
 - **Which letters are answers?** Taken as A to E. Any other letter is refused as a slip of the finger.
+- **What if a question already has a second answer, and another is offered?** Taken as refused, since replacing the first would cost pupils a mark, and the spec has no third answer.
 
 ## Rules that must always hold
 1. A pupil gets one mark for each question where they chose the key or the accepted second answer. A withdrawn question counts for nobody.
@@ -18,7 +19,7 @@
 ## Other rules that a user would notice
 - A tie that reaches into both the top and the bottom 27% stays in the middle, unless it's the class's best or worst score. If the whole class ties, there's no strongest or weakest group.
 - A withdrawn question is left out of the ranking for the others, and a second answer counts in it. Its counts are still shown, and its cells still have to be typed for a row to be full.
-- A question has one second answer at most, so another replaces it. Making the second answer the key drops the old key.
+- A question has one second answer at most. Another is refused until that one has been dropped, which does take back the marks that it gave. Making the second answer the key drops the old key.
 - "Was", and "Before rulings" in the review, is the mark under today's key with no second answers or withdrawals.
 - If two wrong letters drew equally many pupils, the earlier one is named. Percentages are rounded to the nearest whole, with a half going up.
 - The counts for E are shown only if the key or a pupil has an E.

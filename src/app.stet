@@ -2,7 +2,7 @@
 // about the screen or the disk.
 import unicode
 import ./analysis
-import ./sheet { Answer, Change, Choice, Pupil, Question, Sheet, choice_of }
+import ./sheet { Answer, Change, Choice, Pupil, Question, Sheet, choice_of, marks_earned }
 import ./wording
 
 pub const key_row = -1
@@ -91,6 +91,14 @@ pub fn App.perform(edit self, action: Action) {
   // A ruling never alters what the pupils answered.
   claim if action is :ask_for_second | :withdraw_or_restore or old @asking_for_second is not none {
     @sheet.pupils == old @sheet.pupils
+  }
+
+  // Whatever letter is offered as a second answer, to whatever question, nobody loses a mark.
+  claim if old @asking_for_second is not none and action is :type_char(_) {
+    every pupil in @sheet.pupils {
+      marks_earned(@sheet.questions, pupil.answers)
+        >= marks_earned(old @sheet.questions, pupil.answers)
+    }
   }
 
   @notice = none
@@ -314,6 +322,13 @@ fn App.answer_for_second(edit self, column: Size, action: Action) {
     else return @warn("A second answer is a letter from A to E. Nothing was changed.")
   if question.accepts(second) {
     return @warn("Q{column + 1} already accepts {second.symbol}.")
+  }
+
+  // Replacing it would take a mark from those who chose it.
+  if question.second is some(accepted) {
+    return @warn(
+      "Not changed. To accept {second.symbol}, first drop {accepted.symbol} with Ctrl-A, then Backspace."
+    )
   }
 
   @set_question(

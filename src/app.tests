@@ -97,10 +97,21 @@ test "a second answer raises the marks of those who chose it, until it's taken b
   app.accept("c")
   expect app.marks() == ["2/2", "2/2", "1/2", "1/2"]
   expect app.notice_text() == "Q1 accepts A or C. Marks: 2 up, 0 down. Average: 50% to 75%."
-  app.accept("d")
-  expect app.notice_text() == "Q1 accepts A or D. Marks: 1 up, 2 down. Average: 75% to 63%."
   app.accept("<")
+  expect app.notice_text() == "Q1 no longer accepts C. Marks: 0 up, 2 down. Average: 75% to 50%."
   expect app.sheet == class_at_first_question().sheet
+}
+
+test "another second answer is refused until the first has been dropped" {
+  var app = class_at_first_question()
+  app.accept("c")
+  app.accept("d")
+  expect app.sheet.questions[0] == Question { key: :a, second: :c }
+  expect app.marks() == ["2/2", "2/2", "1/2", "1/2"]
+  expect app.notice_text() == "Not changed. To accept D, first drop C with Ctrl-A, then Backspace."
+  app.accept("<")
+  app.accept("d")
+  expect app.notice_text() == "Q1 accepts A or D. Marks: 1 up, 0 down. Average: 50% to 63%."
 }
 
 test "any other reply about a second answer changes nothing" {

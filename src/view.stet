@@ -128,10 +128,13 @@ fn finding_lines(app: App) {
 
 fn status_line(app: App) {
   if app.asking_for_second is some(column) {
-    return ui.label(
-      "Second answer for Q{column + 1}? Type its letter, Backspace for none, or Esc to cancel.",
-      style: Style { reverse: true },
-    )
+    prompt = if app.sheet.questions[column].second is some(second) {
+      "Q{column + 1} has the second answer {second.symbol}. Backspace drops it, and Esc keeps it."
+    } else {
+      "Second answer for Q{column + 1}? Type its letter, or Esc to cancel."
+    }
+
+    return ui.label(prompt, style: Style { reverse: true })
   }
 
   notice = app.notice else return ui.label(hint(app.place()))

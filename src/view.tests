@@ -75,6 +75,8 @@ test "after a ruling, each mark is shown beside what it was" {
   accepted = lines_after(sheet, "\r{ctrl_a}c")
   expect accepted[2] == "Key A+C B _ Mark Was"
     and accepted[4..6] == ["1 A B 2/2 2/2", "2 C B 2/2 1/2"]
+  expect lines_after(sheet, "\r{ctrl_a}c{ctrl_a}")[22]
+    == "Q1 has the second answer C. Backspace drops it, and Esc keeps it."
   withdrawn = lines_after(sheet, "\r{ctrl_w}")
   expect withdrawn[4..6] == ["1 A B 1/1 2/2", "2 c B 1/1 1/2"] and withdrawn[19] == "Checkup out"
 }
