@@ -1,5 +1,7 @@
 // The sheet with a cursor on it, and all that the trainee can do there. This module knows nothing
 // about the screen or the disk.
+part promises
+
 import unicode
 import ./analysis
 import ./sheet { Answer, Change, Choice, Pupil, Question, Sheet, choice_of, marks_earned }
@@ -53,9 +55,15 @@ pub type App {
   undos: List<Step> = [],
   redos: List<Step> = [],
 }
+  // So the claims on `perform` cover every edit.
+  claim every pub method except [perform] {
+    @sheet == old @sheet and @cursor == old @cursor and @asking_for_second == old @asking_for_second
+  }
 
 // Starts where the typing left off.
 pub fn App.new(take sheet: Sheet) -> App {
+  claim result.sheet == old sheet and result.asking_for_second is none
+
   if sheet.questions.is_empty() {
     return App { sheet, cursor: Cursor { row: key_row, column: 0 } }
   }
@@ -87,6 +95,26 @@ pub fn App.perform(edit self, action: Action) {
     or (old @cursor.row == key_row
       and old @asking_for_second is none
       and action is :type_char(_) | :backspace | :remove)
+
+  // Each key, second answer and withdrawal is just as it was, but for the one that was asked for.
+  claim if old @asking_for_second is not none or action is not :undo | :redo {
+    @sheet.questions == questions_after(old self, action)
+  }
+
+  // A letter is taken as a second answer only straight after asking, in that question's column.
+  claim if @asking_for_second is some(column) {
+    action is :ask_for_second and column == old @cursor.column
+  }
+
+  // Looking around changes nothing, whatever has been flagged.
+  claim if action is :go_to_next_flag
+      | :move_by(_, _)
+      | :go_to_start
+      | :go_to_end
+      | :enter
+      | :cancel {
+    @sheet == old @sheet
+  }
 
   // A ruling never alters what the pupils answered.
   claim if action is :ask_for_second | :withdraw_or_restore or old @asking_for_second is not none {
@@ -120,11 +148,6 @@ pub fn App.perform(edit self, action: Action) {
     :redo => @redo()
     :cancel => {}
   }
-}
-
-spec fn has_same_key(was: Sheet, now: Sheet) -> Bool {
-  was.questions.size == now.questions.size
-    and every at in 0..was.questions.size { was.questions[at].key == now.questions[at].key }
 }
 
 pub fn App.warn(edit self, take text: Text) { @notice = Notice { text, is_warning: true } }

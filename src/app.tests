@@ -1,4 +1,4 @@
-import ./examples { sheet_of }
+import ./examples { class_of, sheet_of }
 
 // A new line stands for Enter, and < for Backspace.
 fn App.type_text(edit self, text: Str) {
@@ -220,4 +220,12 @@ test "the flagged questions can be visited in turn" {
   var small = class_at_first_question()
   small.perform(:go_to_next_flag)
   expect small.notice_text() == "No question is flagged." and small.question_at_cursor() == 0
+}
+
+test "going to a doubted key leaves it as it was" {
+  sheet = class_of("BBBBAA", "BBBBAACD", "ACDACD")
+  var app = App.new(sheet)
+  app.perform(:go_to_next_flag)
+  expect app.question_at_cursor() == 0 and analysis.examine(sheet, 0).verdict == :doubtful_key(:b)
+  expect app.sheet == sheet and app.asking_for_second is none
 }

@@ -1,0 +1,62 @@
+// What the claims on App.perform mean. None of this is built, and it calls none of the code that it
+// judges.
+part of app
+
+// The key, the second answers and the withdrawals after any action but undo or redo.
+spec fn questions_after(app: App, action: Action) -> [Question] {
+  questions = app.sheet.questions
+  column = app.asking_for_second else app.cursor.column
+  letter = letter_typed(action)
+  if app.asking_for_second is none and app.cursor.row == key_row {
+    if column == questions.size {
+      if letter is some(key) { return questions + [Question { key }] }
+      if action is :backspace and is_unanswered(app.sheet, column - 1) {
+        return questions.without(column - 1)
+      }
+    } else if action is :remove and 0 <= column < questions.size {
+      return questions.without(column)
+    }
+  }
+
+  question = questions.get(column) else return questions
+  questions.with_item_at(column, question_after(app, action, question))
+}
+
+// What becomes of the one question that the cursor is in, or that was asked about.
+spec fn question_after(app: App, action: Action, question: Question) -> Question {
+  letter = letter_typed(action)
+  if app.asking_for_second is not none {
+    if action is :backspace | :clear { return Question { ..question, second: none } }
+    if letter is some(second) and second != question.key and question.second is none {
+      return Question { ..question, second }
+    }
+  } else if action is :withdraw_or_restore {
+    return Question { ..question, is_withdrawn: not question.is_withdrawn }
+  } else if app.cursor.row == key_row and letter is some(key) {
+    second = if question.second == key { none } else { question.second }
+    return Question { ..question, key, second }
+  }
+
+  question
+}
+
+spec fn letter_typed(action: Action) -> Choice? {
+  match action {
+    :type_char('a' | 'A') => :a
+    :type_char('b' | 'B') => :b
+    :type_char('c' | 'C') => :c
+    :type_char('d' | 'D') => :d
+    :type_char('e' | 'E') => :e
+    else => none
+  }
+}
+
+spec fn is_unanswered(sheet: Sheet, column: Int) -> Bool {
+  0 <= column < sheet.questions.size
+    and every pupil in sheet.pupils { pupil.answers[column] == :untyped }
+}
+
+spec fn has_same_key(was: Sheet, now: Sheet) -> Bool {
+  was.questions.size == now.questions.size
+    and every at in 0..was.questions.size { was.questions[at].key == now.questions[at].key }
+}
