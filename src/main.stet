@@ -12,6 +12,13 @@ import ./sheet { Sheet }
 import ./storage { Problem }
 import ./view { Screen }
 
+// Nothing acts on the sheet but a key that's pressed, and an export, which leaves it as it was.
+claim never uses App.perform except [view.handle, export_review]
+
+claim before App.new(sheet) {
+  not App.perform called and last storage.load returned loaded and loaded == sheet
+}
+
 // Checks the questions of a multiple-choice test. FOLDER keeps that test's answers and review, and
 // is made if it's new.
 data Options { folder: cli.File }
@@ -40,6 +47,8 @@ fn State.save(edit self, folder: Path) {
 
 // Typing can go on after a failure, and the save is tried again until it works.
 fn autosave(folder: Path, edit state: State) {
+  claim state.screen.app.sheet == old state.screen.app.sheet
+
   if (not state.is_saved() or state.screen.save_problem is not none)
       and ui.every("save", save_delay) {
     state.screen.save_problem = none
@@ -48,6 +57,8 @@ fn autosave(folder: Path, edit state: State) {
 }
 
 fn export_review(folder: Path, edit screen: Screen) {
+  claim screen.app.sheet == old screen.app.sheet
+
   // The notice below would be hidden by an open question.
   screen.app.perform(:cancel)
   storage.export_review(folder, review.write(screen.test_name, screen.app.sheet)) catch e {

@@ -2,7 +2,7 @@
 import sockets { FakeSignals }
 import system { FakeDisk, FakeEnv, FakeLog, FakeStdin, FakeStdout }
 import unix { FakeTerminal }
-import ./examples { sheet_of }
+import ./examples { class_of, sheet_of }
 
 with Env = FakeEnv { vars: Map(), arguments: ["quiz"] },
   Fs, Disk, FileInfo, FileControl = FakeDisk.new(),
@@ -13,6 +13,7 @@ with Env = FakeEnv { vars: Map(), arguments: ["quiz"] },
   Terminal = FakeTerminal.new()
 
 const ctrl_e = "\x05"
+const ctrl_f = "\x06"
 const ctrl_q = "\x11"
 
 test "Ctrl-Q saves and quits, the terminal is put back, and the next run carries on" {
@@ -91,4 +92,15 @@ test "it says so if the review can't be written" {
   Stdin.after(2s, ctrl_q)
   expect main() == 0 and Stdout.out.contains("review wasn't written")
   expect not Stdout.out.contains("Wrote")
+}
+
+test "a doubted key is still as it was after it's been opened, visited, exported and left alone" {
+  run_as_written()
+  sheet = class_of("BBBBAA", "BBBBAACD", "ACDACD")
+  io.make_folders("quiz")
+  storage.save("quiz", sheet)
+  Stdin.after(1s, "{ctrl_f}{ctrl_e}??")
+  Stdin.after(1h, ctrl_q)
+  expect main() == 0 and Stdout.out.contains("Check the key")
+  expect storage.load("quiz") == sheet
 }

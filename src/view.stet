@@ -68,6 +68,10 @@ fn help_page(edit screen: Screen) {
 }
 
 fn handle(edit app: App, event: Event, page_rows: Int) -> Bool {
+  // A key does its own action, and nothing besides.
+  claim before App.perform(_, action) { action_for(event, page_rows) == action }
+  claim App.perform.calls.size <= 1
+
   if event is :paste(_) {
     app.warn("Pasted text isn't read. Please type it.")
     return true
@@ -79,6 +83,21 @@ fn handle(edit app: App, event: Event, page_rows: Int) -> Bool {
 
 // No command is a plain letter, so a slip of the finger while typing answers can't give one.
 fn action_for(event: Event, page_rows: Int) -> Action? {
+  // An action that can change the sheet comes only from the keys that the help gives for it.
+  claim if result is some(action) {
+    match action {
+      :type_char(char) => event is :key(:char(pressed), :plain) and pressed == char
+      :backspace => event is :key(:backspace, _) | :key(:char('h'), :ctrl)
+      :clear => event is :key(:delete, _)
+      :ask_for_second => event is :key(:char('a'), :ctrl)
+      :withdraw_or_restore => event is :key(:char('w'), :ctrl)
+      :remove => event is :key(:char('d'), :ctrl)
+      :undo => event is :key(:char('z'), :ctrl)
+      :redo => event is :key(:char('y'), :ctrl)
+      :go_to_next_flag | :move_by(_, _) | :go_to_start | :go_to_end | :enter | :cancel => true
+    }
+  }
+
   match event {
     :key(:char(char), :plain) => :type_char(char)
     :key(:enter, _) => :enter
