@@ -10,6 +10,14 @@ pub type Group = weakest | middle | strongest
 // A tie that reaches into an end of the class goes there whole. One that reaches into both ends
 // stays in the middle, unless that would leave an end empty.
 fn group_of(score: Size, scores: [Size]) -> Group {
+  claim if scores.has(score) {
+    result == group_by_rule(
+      scores.count(other => other > score),
+      scores.count(other => other < score),
+      scores.size,
+    )
+  }
+
   end_size = (scores.size * end_percent).ceil_div(100)
   above = scores.count(other => other > score)
   below = scores.count(other => other < score)
@@ -23,6 +31,14 @@ fn group_of(score: Size, scores: [Size]) -> Group {
 fn split(scores: [Size], highest: Size) -> List<Group> {
   require every score in scores { score <= highest }
   claim result == scores.map(score => group_of(score, scores))
+
+  // A higher score is never in a lower group.
+  claim every i in 0..scores.size {
+    every j in 0..scores.size {
+      (if scores[i] == scores[j] { result[i] == result[j] })
+        and (if scores[i] > scores[j] { Int(result[i]) >= Int(result[j]) })
+    }
+  }
 
   // Unless the whole class ties, its best pupils are strongest and its worst are weakest.
   claim every at, score in scores {
@@ -50,6 +66,7 @@ pub fn groups_for(column: Size, questions: [Question], pupils: [Pupil]) -> List<
   require column < questions.size
   require every pupil in pupils { pupil.answers.size == questions.size }
   claim result.size == pupils.size
+  claim every row, pupil in pupils { result[row] == standing(pupil, column, questions, pupils) }
 
   // Pupils with equal marks on the other questions are in the same group, and nobody is in a lower
   // group than a pupil with fewer.
@@ -62,7 +79,38 @@ pub fn groups_for(column: Size, questions: [Question], pupils: [Pupil]) -> List<
     }
   }
 
-  split(pupils.map(pupil => mark_without(column, questions, pupil.answers)), questions.size)
+  scores = pupils.map(pupil => mark_without(column, questions, pupil.answers))
+
+  // Without this step, the search takes half a minute.
+  prove every row, pupil in pupils {
+    scores[row] == marks_on_others(column, questions, pupil.answers)
+  }
+
+  split(scores, questions.size)
+}
+
+// The group that a pupil belongs in, when this class is ranked to judge the question in this
+// column.
+pub spec fn standing(pupil: Pupil, column: Int, questions: [Question], class: [Pupil]) -> Group {
+  score = marks_on_others(column, questions, pupil.answers)
+  group_by_rule(
+    class.count(other => marks_on_others(column, questions, other.answers) > score),
+    class.count(other => marks_on_others(column, questions, other.answers) < score),
+    class.size,
+  )
+}
+
+// A pupil is in the top 27% if fewer than 27% of the class did better, and likewise at the bottom.
+spec fn group_by_rule(better: Int, worse: Int, class_size: Int) -> Group {
+  is_in_top = better * 100 < class_size * 27
+  is_in_bottom = worse * 100 < class_size * 27
+  if is_in_top != is_in_bottom {
+    return if is_in_top { :strongest } else { :weakest }
+  }
+
+  if better == 0 and worse > 0 { return :strongest }
+  if worse == 0 and better > 0 { return :weakest }
+  :middle
 }
 
 spec fn marks_on_others(column: Int, questions: [Question], answers: [Answer]) -> Int {
