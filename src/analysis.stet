@@ -1,4 +1,6 @@
 // Counts how the class answered each question, and judges the question by that.
+part analysis_rules
+
 import ./ranking
 import ./sheet { Answer, Choice, Pupil, Question, Sheet, choices }
 
@@ -58,6 +60,9 @@ pub fn Tally.responses(self) -> Int { @size - @count(:blank) }
 // The wrong answer that most of them chose. Of several, it's the earliest letter.
 fn Tally.commonest_wrong(self, question: Question) -> Choice {
   claim not question.accepts(result)
+  claim every other: Choice {
+    if not question.accepts(other) { @count(other) <= @count(result) }
+  }
 
   choices.filter(choice => not question.accepts(choice)).min_by(choice => -@count(choice))
     else panic("a question accepts at most two letters")
@@ -81,6 +86,16 @@ fn judge(question: Question, everyone: Tally, strongest: Tally, weakest: Tally) 
       and strongest.size >= 5
       and strongest.count(rival) * 2 > strongest.size
       and not question.accepts(rival)
+  }
+
+  claim every letter: Choice {
+    if not question.is_withdrawn
+        and not question.accepts(letter)
+        and everyone.responses() >= 20
+        and strongest.size >= 5
+        and strongest.count(letter) * 2 > strongest.size {
+      result is :doubtful_key(rival) and strongest.count(rival) >= strongest.count(letter)
+    }
   }
 
   if question.is_withdrawn { return :withdrawn }
@@ -120,6 +135,17 @@ pub fn examine(sheet: Sheet, column: Size) -> Item {
       and sheet.questions[column].accepts(pupil.answers[column])
   )
 
+  // Every count is of just the pupils whom the ranking for this question puts in that group.
+  claim is_tally_of(result.everyone, full_rows(sheet), sheet, column)
+  claim is_tally_of(result.strongest, members(:strongest, sheet, column), sheet, column)
+  claim is_tally_of(result.weakest, members(:weakest, sheet, column), sheet, column)
+
+  // A key is doubted whenever it should be, and only then.
+  claim every letter: Choice {
+    (result.verdict is :doubtful_key(rival) and rival == letter)
+      == should_doubt_key(sheet, column, letter)
+  }
+
   // A key is doubted only if 20 pupils chose a letter, and more than half of at least five
   // strongest pupils agree on one that isn't accepted.
   claim if result.verdict is :doubtful_key(rival) {
@@ -144,18 +170,51 @@ pub fn examine(sheet: Sheet, column: Size) -> Item {
   )
   everyone = Tally.of(answers, question)
   prove everyone.responses() == answers.count(answer => answer != :blank)
-  strongest = Tally.of(answers_in(:strongest, groups, answers), question)
-  weakest = Tally.of(answers_in(:weakest, groups, answers), question)
+  prove pupils == full_rows(sheet)
+  strongest = tally_group(:strongest, groups, answers, sheet, column)
+  weakest = tally_group(:weakest, groups, answers, sheet, column)
+  prove is_tally_of(everyone, full_rows(sheet), sheet, column)
   Item { everyone, strongest, weakest, verdict: judge(question, everyone, strongest, weakest) }
 }
 
-fn answers_in(group: ranking.Group, groups: [ranking.Group], answers: [Answer]) -> List<Answer> {
+// `groups` and `answers` have one item for each finished row.
+fn tally_group(
+  group: ranking.Group,
+  groups: [ranking.Group],
+  answers: [Answer],
+  sheet: Sheet,
+  column: Size,
+) -> Tally {
+  require column < sheet.questions.size, groups.size == answers.size
+  proved require answers == full_rows(sheet).map(pupil => answer_to(column, pupil))
+  proved require groups.size == full_rows(sheet).size and every row, pupil in full_rows(sheet) {
+    groups[row] == ranking.standing(pupil, column, sheet.questions, full_rows(sheet))
+  }
+
+  claim is_tally_of(result, members(group, sheet, column), sheet, column)
+  claim every one: Answer {
+    every other: Answer {
+      one == other or result.count(one) + result.count(other) <= result.size
+    }
+  }
+
+  claim every answer: Answer {
+    is_right(sheet.questions[column], answer) or result.count(answer) + result.right <= result.size
+  }
+
+  spec class = full_rows(sheet)
   var chosen = List<Answer>()
   for row, answer in answers {
+    invariant chosen
+      == class[..row]
+        .filter(pupil => ranking.standing(pupil, column, sheet.questions, class) == group)
+        .map(pupil => answer_to(column, pupil))
+
     if groups[row] == group { chosen.push(answer) }
   }
 
-  chosen
+  prove chosen == members(group, sheet, column).map(pupil => answer_to(column, pupil))
+  Tally.of(chosen, sheet.questions[column])
 }
 
 // The columns of the questions that need another look.

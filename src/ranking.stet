@@ -92,6 +92,8 @@ pub fn groups_for(column: Size, questions: [Question], pupils: [Pupil]) -> List<
 // The group that a pupil belongs in, when this class is ranked to judge the question in this
 // column.
 pub spec fn standing(pupil: Pupil, column: Int, questions: [Question], class: [Pupil]) -> Group {
+  opaque
+
   score = marks_on_others(column, questions, pupil.answers)
   group_by_rule(
     class.count(other => marks_on_others(column, questions, other.answers) > score),
