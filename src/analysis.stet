@@ -60,9 +60,7 @@ pub fn Tally.responses(self) -> Int { @size - @count(:blank) }
 // The wrong answer that most of them chose. Of several, it's the earliest letter.
 fn Tally.commonest_wrong(self, question: Question) -> Choice {
   claim not question.accepts(result)
-  claim every other: Choice {
-    if not question.accepts(other) { @count(other) <= @count(result) }
-  }
+  claim is_commonest_wrong(result, question, self)
 
   choices.filter(choice => not question.accepts(choice)).min_by(choice => -@count(choice))
     else panic("a question accepts at most two letters")
@@ -81,6 +79,7 @@ fn weakest_did_better(strongest: Tally, weakest: Tally) -> Bool {
 
 // The first verdict that applies is given.
 fn judge(question: Question, everyone: Tally, strongest: Tally, weakest: Tally) -> Verdict {
+  proved require strongest.right <= strongest.size and weakest.right <= weakest.size
   claim if result is :doubtful_key(rival) {
     everyone.responses() >= 20
       and strongest.size >= 5
@@ -88,15 +87,7 @@ fn judge(question: Question, everyone: Tally, strongest: Tally, weakest: Tally) 
       and not question.accepts(rival)
   }
 
-  claim every letter: Choice {
-    if not question.is_withdrawn
-        and not question.accepts(letter)
-        and everyone.responses() >= 20
-        and strongest.size >= 5
-        and strongest.count(letter) * 2 > strongest.size {
-      result is :doubtful_key(rival) and strongest.count(rival) >= strongest.count(letter)
-    }
-  }
+  claim is_due(result, question, everyone, strongest, weakest)
 
   if question.is_withdrawn { return :withdrawn }
   if everyone.size < min_pupils_to_judge { return :too_few_pupils }
@@ -139,6 +130,14 @@ pub fn examine(sheet: Sheet, column: Size) -> Item {
   claim is_tally_of(result.everyone, full_rows(sheet), sheet, column)
   claim is_tally_of(result.strongest, members(:strongest, sheet, column), sheet, column)
   claim is_tally_of(result.weakest, members(:weakest, sheet, column), sheet, column)
+
+  claim is_due(
+    result.verdict,
+    sheet.questions[column],
+    result.everyone,
+    result.strongest,
+    result.weakest,
+  )
 
   // A key is doubted whenever it should be, and only then.
   claim every letter: Choice {
@@ -219,11 +218,19 @@ fn tally_group(
 
 // The columns of the questions that need another look.
 pub fn flagged_columns(items: [Item]) -> List<Size> {
+  claim result.all(column => column < items.size)
+  claim every column, item in items {
+    result.has(column) == (item.verdict is not :withdrawn | :too_few_pupils | :sound)
+  }
+
   List
     .filled_by(items.size, column => Size(column))
     .filter(column => items[column].verdict.is_flag())
 }
 
 pub fn examine_all(sheet: Sheet) -> List<Item> {
+  claim result.size == sheet.questions.size
+  claim every column, item in result { item == examine(sheet, column) }
+
   List.filled_by(sheet.questions.size, column => examine(sheet, column))
 }

@@ -44,3 +44,56 @@ spec fn should_doubt_key(sheet: Sheet, column: Int, letter: Choice) -> Bool {
     and strongest.size >= 5
     and count_choosing(letter, strongest, column) * 2 > strongest.size
 }
+
+// The table of flags in README.md: a question gets the first that fits.
+spec fn is_due(
+  verdict: Verdict,
+  question: Question,
+  everyone: Tally,
+  strongest: Tally,
+  weakest: Tally,
+) -> Bool {
+  if question.is_withdrawn { return verdict is :withdrawn }
+  if everyone.size < 5 { return verdict is :too_few_pupils }
+  if everyone.size - chose(:blank, everyone) >= 20
+      and strongest.size >= 5
+      and a_wrong_letter_drew(strongest.size / 2 + 1, question, strongest) {
+    return verdict is :doubtful_key(rival) and is_commonest_wrong(rival, question, strongest)
+  }
+
+  if everyone.right * 100 >= everyone.size * 90 { return verdict is :too_easy }
+  if a_wrong_letter_drew(max((strongest.size + 2) / 3, 2), question, strongest) {
+    return verdict is :misleads_strongest(lure) and is_commonest_wrong(lure, question, strongest)
+  }
+
+  if a_wrong_letter_drew(max((everyone.size + 3) / 4, everyone.right + 1), question, everyone) {
+    return verdict is :misleads_class(lure) and is_commonest_wrong(lure, question, everyone)
+  }
+
+  // The weakest's share is at least the strongest's share plus a tenth.
+  if strongest.size > 0
+      and weakest.size > 0
+      and 10 * weakest.right * strongest.size
+        >= (10 * strongest.right + strongest.size) * weakest.size {
+    return verdict is :favors_weakest
+  }
+
+  if everyone.right * 100 < everyone.size * 25 { verdict is :very_hard } else { verdict is :sound }
+}
+
+spec fn chose(answer: Answer, tally: Tally) -> Int { tally.counts[Int(answer)] }
+
+spec fn a_wrong_letter_drew(at_least: Int, question: Question, tally: Tally) -> Bool {
+  any letter: Choice {
+    not is_right(question, letter) and chose(letter, tally) >= at_least
+  }
+}
+
+// Of several that drew as many, it's the earliest.
+spec fn is_commonest_wrong(letter: Choice, question: Question, tally: Tally) -> Bool {
+  not is_right(question, letter) and every other: Choice {
+    is_right(question, other)
+      or chose(other, tally) < chose(letter, tally)
+      or (chose(other, tally) == chose(letter, tally) and Int(other) >= Int(letter))
+  }
+}

@@ -20,6 +20,9 @@ pub table tag(verdict: Verdict) -> Str {
   :sound           => "ok"
 }
 
+// "KEY?" is shown for a doubted key, and for nothing else.
+claim every verdict: Verdict { (tag(verdict) == "KEY?") == (verdict is :doubtful_key(_)) }
+
 // Rounds to the nearest whole percent, with a half going up.
 pub fn percent(part: Int, whole: Int) -> Text {
   require whole > 0
