@@ -26,6 +26,8 @@ pub fn Sheet.can_apply(self, change: Change) -> Bool {
 pub fn Sheet.apply(edit self, take change: Change) -> Change {
   require @can_apply(change)
   claim @can_apply(result)
+  claim leads_to(old self, old change, self)
+  claim leads_to(self, result, old self)
 
   // What's done to a pupil leaves the key alone, and a ruling leaves the pupils alone.
   claim if change is :set_answer(_, _, _) | :rename(_, _) | :insert_pupil(_, _) | :remove_pupil(_) {
@@ -69,4 +71,49 @@ pub fn undo_restores(sheet: Sheet, change: Change) -> Bool {
   undo = edited.apply(change)
   _ = edited.apply(undo)
   edited == sheet
+}
+
+// Whether making this change to `was` gives `now`.
+pub spec fn leads_to(was: Sheet, change: Change, now: Sheet) -> Bool {
+  opaque
+
+  if not was.can_apply(change) { return false }
+  questions = match change {
+    :set_question(column, question) => was.questions.with_item_at(column, question)
+    :insert_question(column, question, _) =>
+      was.questions[..column] + [question] + was.questions[column..]
+    :remove_question(column) => was.questions.without(column)
+    :set_answer(_, _, _) | :rename(_, _) | :insert_pupil(_, _) | :remove_pupil(_) => was.questions
+  }
+
+  now.questions == questions and match change {
+    :insert_pupil(row, pupil) => now.pupils == was.pupils[..row] + [pupil] + was.pupils[row..]
+    :remove_pupil(row) => now.pupils == was.pupils.without(row)
+    else => now.pupils.size == was.pupils.size and every row, pupil in was.pupils {
+      now.pupils[row].name == name_after(change, row, pupil)
+        and now.pupils[row].answers == answers_after(change, row, pupil)
+    }
+  }
+}
+
+spec fn name_after(change: Change, row: Int, pupil: Pupil) -> Text {
+  if change is :rename(at, name) and at == row { name } else { pupil.name }
+}
+
+spec fn answers_after(change: Change, row: Int, pupil: Pupil) -> [Answer] {
+  was = pupil.answers
+  match change {
+    :set_answer(at, column, answer) if at == row and column < was.size =>
+      was.with_item_at(column, answer)
+    :insert_question(column, _, answers) if column <= was.size and 0 <= row < answers.size =>
+      was[..column] + [answers[row]] + was[column..]
+    :remove_question(column) if column < was.size => was.without(column)
+    else => was
+  }
+}
+
+// A change has only one outcome.
+pub proof fn leads_to_one_sheet(was: Sheet, change: Change, one: Sheet, other: Sheet) {
+  require leads_to(was, change, one), leads_to(was, change, other)
+  claim one == other
 }
