@@ -4,7 +4,10 @@ part promises
 
 import unicode
 import ./analysis
-import ./sheet { Answer, Change, Choice, Pupil, Question, Sheet, choice_of, marks_earned }
+import ./sheet {
+  Answer, Change, Choice, Pupil, Question, Sheet, choice_of, leads_to, leads_to_one_sheet,
+  marks_earned,
+}
 import ./wording
 
 pub const key_row = -1
@@ -43,8 +46,9 @@ pub type Action =
 // A message about the last action.
 pub data Notice { text: Text, is_warning: Bool = false }
 
-// A change that undo or redo would make, and where it would put the cursor.
-data Step { change: Change, cursor: Cursor }
+// A change that undo or redo would make, where it would put the cursor, and the sheet it would
+// give.
+data Step { change: Change, cursor: Cursor, sheet: ProofOnly<Sheet> }
 
 pub type App {
   pub readonly sheet: Sheet,
@@ -55,6 +59,8 @@ pub type App {
   undos: List<Step> = [],
   redos: List<Step> = [],
 }
+  claim is_trail_from(@sheet, @undos) and is_trail_from(@sheet, @redos)
+
   // So the claims on `perform` cover every edit.
   claim every pub method except [perform] {
     @sheet == old @sheet and @cursor == old @cursor and @asking_for_second == old @asking_for_second
@@ -116,6 +122,17 @@ pub fn App.perform(edit self, action: Action) {
     @sheet == old @sheet
   }
 
+  // Every edit can be undone. Undo and redo each give the latest sheet that they hold, and no
+  // other.
+  claim if old @asking_for_second is none and action is :undo {
+    has_stepped(old @sheet, @sheet, old @undos, @undos, old @redos, @redos)
+  } else if old @asking_for_second is none and action is :redo {
+    has_stepped(old @sheet, @sheet, old @redos, @redos, old @undos, @undos)
+  } else {
+    (@sheet == old @sheet and @undos == old @undos and @redos == old @redos)
+      or (has_added(old @sheet, old @undos, @undos) and @redos.is_empty())
+  }
+
   // A ruling never alters what the pupils answered.
   claim if action is :ask_for_second | :withdraw_or_restore or old @asking_for_second is not none {
     @sheet.pupils == old @sheet.pupils
@@ -174,27 +191,41 @@ fn App.go_to_next_flag(edit self) {
 }
 
 fn App.change(edit self, take change: Change) {
-  @undos.push(Step { change: @sheet.apply(change), cursor: @cursor })
+  claim leads_to(old @sheet, old change, @sheet)
+  claim has_added(old @sheet, old @undos, @undos) and @redos.is_empty()
+
+  spec was = @sheet
+  @undos.push(Step { change: @sheet.apply(change), cursor: @cursor, sheet: proof_only(was) })
   @redos.clear()
 }
 
 fn App.undo(edit self) {
-  step = @undos.pop() else return @warn("There's nothing to undo.")
-  @redos.push(@retrace(step))
+  cursor =
+    retrace(edit @sheet, edit @undos, edit @redos) else return @warn("There's nothing to undo.")
+  @move_to(cursor.row, cursor.column)
   @inform("Undone. Ctrl-Y does it again.")
 }
 
 fn App.redo(edit self) {
-  step = @redos.pop() else return @warn("There's nothing to redo.")
-  @undos.push(@retrace(step))
+  cursor =
+    retrace(edit @sheet, edit @redos, edit @undos) else return @warn("There's nothing to redo.")
+  @move_to(cursor.row, cursor.column)
   @inform("Done again.")
 }
 
-// Takes the step, and returns the one that leads back.
-fn App.retrace(edit self, take step: Step) -> Step {
-  back = Step { change: @sheet.apply(step.change), cursor: step.cursor }
-  @move_to(step.cursor.row, step.cursor.column)
-  back
+// Takes the last of the steps, adds the one that leads back, and returns where the cursor goes.
+fn retrace(edit sheet: Sheet, edit steps: List<Step>, edit way_back: List<Step>) -> Cursor? {
+  proved require is_trail_from(sheet, steps) and is_trail_from(sheet, way_back)
+  claim is_trail_from(sheet, steps) and is_trail_from(sheet, way_back)
+  claim has_stepped(old sheet, sheet, old steps, steps, old way_back, way_back)
+
+  step = try steps.pop()
+  spec was = sheet
+  spec taken = step
+  back = sheet.apply(step.change)
+  proof leads_to_one_sheet(was, taken.change, sheet, taken.sheet)
+  way_back.push(Step { change: back, cursor: step.cursor, sheet: proof_only(was) })
+  step.cursor
 }
 
 // Removes the cursor's pupil, or in the key row, its question.

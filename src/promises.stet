@@ -60,3 +60,29 @@ spec fn has_same_key(was: Sheet, now: Sheet) -> Bool {
   was.questions.size == now.questions.size
     and every at in 0..was.questions.size { was.questions[at].key == now.questions[at].key }
 }
+
+// Taken last first, each step's change fits the sheet that it meets, and gives that step's sheet.
+spec fn is_trail_from(sheet: Sheet, steps: [Step]) -> Bool {
+  every at, step in steps {
+    from: Sheet = if at == steps.size - 1 { sheet } else { steps[at + 1].sheet }
+    leads_to(from, step.change, step.sheet)
+  }
+}
+
+// There's one more step, which leads to this sheet.
+spec fn has_added(sheet: Sheet, were: [Step], steps: [Step]) -> Bool {
+  steps.size == were.size + 1 and steps[..were.size] == were and steps[were.size].sheet == sheet
+}
+
+// The last step has been taken, if there was one, and the way back leads to the sheet that it left.
+spec fn has_stepped(
+  was: Sheet,
+  now: Sheet,
+  steps_were: [Step],
+  steps: [Step],
+  back_was: [Step],
+  back: [Step],
+) -> Bool {
+  if steps_were.is_empty() { return now == was and steps.is_empty() and back == back_was }
+  has_added(now, steps, steps_were) and has_added(was, back_was, back)
+}
