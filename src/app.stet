@@ -122,6 +122,18 @@ pub fn App.perform(edit self, action: Action) {
     @sheet == old @sheet
   }
 
+  // A letter typed in a pupil's cell goes into that cell, and changes nothing else.
+  claim if old @asking_for_second is none
+      and 0 <= old @cursor.row < old @sheet.pupils.size
+      and 0 <= old @cursor.column < old @sheet.questions.size
+      and letter_typed(action) is some(letter) {
+    leads_to(
+      old @sheet,
+      :set_answer(Size(old @cursor.row), Size(old @cursor.column), letter),
+      @sheet,
+    )
+  }
+
   // Every edit can be undone. Undo and redo each give the latest sheet that they hold, and no
   // other.
   claim if old @asking_for_second is none and action is :undo {

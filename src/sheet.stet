@@ -70,15 +70,27 @@ pub fn mark(questions: [Question], answers: [Answer]) -> Size {
 }
 
 pub fn highest_mark(questions: [Question]) -> Size {
+  // It's what a pupil would get who chose every key.
+  claim result == marks_earned(questions, questions.map(question => question.key))
+
   questions.count(question => not question.is_withdrawn)
 }
 
 // The questions as they were set, with no second answers and none withdrawn.
 pub fn before_rulings(questions: [Question]) -> List<Question> {
+  claim result.size == questions.size
+  claim every at, question in result {
+    question.key == questions[at].key and question.second is none and not question.is_withdrawn
+  }
+
   questions.map(question => Question { key: question.key })
 }
 
-pub fn Sheet.has_rulings(self) -> Bool { @questions != before_rulings(@questions) }
+pub fn Sheet.has_rulings(self) -> Bool {
+  claim result == @questions.any(question => question.second is not none or question.is_withdrawn)
+
+  @questions != before_rulings(@questions)
+}
 
 pub spec fn earns_mark(question: Question, answer: Answer) -> Bool {
   if question.is_withdrawn or answer is :blank | :untyped { return false }
@@ -91,6 +103,7 @@ pub spec fn marks_earned(questions: [Question], answers: [Answer]) -> Int {
 }
 
 // Accepting a second answer gives one more mark to those who chose it, and costs nobody a mark.
+// App.perform claims that one is never accepted in place of another.
 pub proof fn second_answer_costs_nothing(
   was: [Question],
   now: [Question],
@@ -103,6 +116,15 @@ pub proof fn second_answer_costs_nothing(
   require not was[at].is_withdrawn, not now[at].is_withdrawn
   claim mark(now, answers)
     == mark(was, answers) + Int(now[at].second is some(second) and second == answers[at])
+}
+
+// Withdrawing a question takes one mark from those who had it right, and nothing from anyone else.
+pub proof fn withdrawal_costs_only_its_mark(questions: [Question], at: Size, answers: [Answer]) {
+  require at < questions.size, answers.size == questions.size
+  claim marks_earned(
+    questions.with_item_at(at, Question { ..questions[at], is_withdrawn: true }),
+    answers,
+  ) == marks_earned(questions, answers) - Int(earns_mark(questions[at], answers[at]))
 }
 
 // Nobody's mark is above what the test is out of, however many questions are withdrawn.
