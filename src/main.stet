@@ -30,17 +30,20 @@ const time_to_stop = 5s
 
 const save_delay = 500ms
 
-// `saved` is the sheet that the folder holds.
-type State { screen: Screen, saved: Sheet }
+// `saved` is the sheet that the folder holds, if that's known.
+type State { screen: Screen, saved: Sheet? }
 
 fn State.is_saved(self) -> Bool { @screen.app.sheet == @saved }
 
 fn State.save(edit self, folder: Path) {
   // A sheet counts as saved only once it has been.
-  claim if succeeds { @is_saved() } else { @saved == old @saved }
+  claim if succeeds { @is_saved() } else { @saved is none }
   claim if succeeds and not (old self).is_saved() { storage.save returned _ }
 
   if @is_saved() { return }
+
+  // A save that fails may still have replaced the file.
+  @saved = none
   storage.save(folder, @screen.app.sheet)
   @saved = @screen.app.sheet
 }
@@ -49,8 +52,7 @@ fn State.save(edit self, folder: Path) {
 fn autosave(folder: Path, edit state: State) {
   claim state.screen.app.sheet == old state.screen.app.sheet
 
-  if (not state.is_saved() or state.screen.save_problem is not none)
-      and ui.every("save", save_delay) {
+  if not state.is_saved() and ui.every("save", save_delay) {
     state.screen.save_problem = none
     state.save(folder) catch e { state.screen.save_problem = "{e.unquoted()}" }
   }

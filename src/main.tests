@@ -104,3 +104,24 @@ test "a doubted key is still as it was after it's been opened, visited, exported
   expect main() == 0 and Stdout.out.contains("Check the key")
   expect storage.load("quiz") == sheet
 }
+
+test "an edit that's undone after its save failed doesn't stay in the file" {
+  run_as_written()
+  sheet = sheet_of("AB", ["CD"])
+  io.make_folders("quiz")
+  storage.save("quiz", sheet)
+
+  // Count the disk's changes at the start, so that the failure comes after them.
+  before_start = Fs.changes_tried
+  _ = storage.lock("quiz")
+  at_start = Fs.changes_tried - before_start
+
+  // Whichever step of the save fails. The last comes after the file has been replaced.
+  Fs.failing_changes = [at_start + each(0..8)]
+
+  // Up and Ctrl-D remove the pupil, and Ctrl-Z comes before the save is tried again.
+  Stdin.after(1s, "\x1b[A\x04")
+  Stdin.after(1700ms, "\x1a")
+  Stdin.after(5s, ctrl_q)
+  expect main() == 0 and storage.load("quiz") == sheet
+}
