@@ -19,6 +19,11 @@ claim before App.new(sheet) {
   not App.perform called and last storage.load returned loaded and loaded == sheet
 }
 
+// The answers are saved only by a run that has got the lock, and has then read them.
+claim before storage.load(_) { storage.lock returned _ }
+claim before storage.save(_, _) { storage.load returned _ }
+claim never uses files except [storage.lock, storage.load, storage.save, storage.export_review]
+
 // Checks the questions of a multiple-choice test. FOLDER keeps that test's answers and review, and
 // is made if it's new.
 data Options { folder: cli.File }
@@ -39,6 +44,8 @@ fn State.save(edit self, folder: Path) {
   // A sheet counts as saved only once it has been.
   claim if succeeds { @is_saved() } else { @saved is none }
   claim if succeeds and not (old self).is_saved() { storage.save returned _ }
+  claim before storage.save(_, sheet) { sheet == old @screen.app.sheet }
+  claim @screen.app.sheet == old @screen.app.sheet
 
   if @is_saved() { return }
 
@@ -51,6 +58,7 @@ fn State.save(edit self, folder: Path) {
 // Typing can go on after a failure, and the save is tried again until it works.
 fn autosave(folder: Path, edit state: State) {
   claim state.screen.app.sheet == old state.screen.app.sheet
+  claim if storage.save failed _ { state.screen.save_problem is not none }
 
   if not state.is_saved() and ui.every("save", save_delay) {
     state.screen.save_problem = none
@@ -89,6 +97,9 @@ fn run_on_screen(folder: Path, edit state: State) -> ui.Ending {
 }
 
 fn save_or_print(folder: Path, edit state: State) {
+  claim state.screen.app.sheet == old state.screen.app.sheet
+  claim if succeeds { state.is_saved() } else { Console.print called }
+
   state.save(folder) catch e {
     Console.print(storage.encode(state.screen.app.sheet))
     fail Problem {
@@ -98,6 +109,10 @@ fn save_or_print(folder: Path, edit state: State) {
 }
 
 fn run(folder: Path, test_name: Str) -> ui.Ending {
+  claim after run_on_screen(_, _) returned _ { save_or_print called }
+  claim after run_on_screen(_, _) failed _ { save_or_print called }
+  claim if succeeds { save_or_print returned _ }
+
   _lock = storage.lock(folder)
   saved = storage.load(folder)
   var state = State { screen: Screen { app: App.new(saved), test_name }, saved }

@@ -125,3 +125,22 @@ test "an edit that's undone after its save failed doesn't stay in the file" {
   Stdin.after(5s, ctrl_q)
   expect main() == 0 and storage.load("quiz") == sheet
 }
+
+test "answers that can't be read aren't taken for a new test" {
+  run_as_written()
+  io.make_folders("quiz")
+  storage.save("quiz", sheet_of("AB", ["CD"]))
+  Fs.denied = ["quiz/answers.json"]
+  Stdin.after(1s, "a{ctrl_q}")
+  expect main() == 1 and Log.lines.any(line => line.contains("can't read the answers"))
+  Fs.denied = []
+  expect storage.load("quiz") == sheet_of("AB", ["CD"])
+}
+
+test "a file that's given as the folder is left alone" {
+  run_as_written()
+  io.save("quiz", "my notes")
+  Stdin.after(1s, "a{ctrl_q}")
+  expect main() == 1 and Log.lines.any(line => line.contains("can't use the folder"))
+  expect io.read_text("quiz") == "my notes"
+}

@@ -22,6 +22,15 @@ pub fn lock(folder: Path) -> io.Lock {
 
 // Only a missing file gives an empty sheet, since the next save would erase a damaged one.
 pub fn load(folder: Path) -> Sheet {
+  claim never uses files except [files.read]
+  claim if succeeds {
+    any io.read(_, _) returned contents {
+      every saved: Sheet {
+        if json.spells(contents, saved) { result == saved }
+      }
+    } or io.read failed io.Error { reason: :missing, .. }
+  }
+
   bytes = io.read("{folder}/answers.json") catch e {
     if e.reason is :missing { return Sheet.new() }
     fail Problem { message: "can't read the answers: {e}" }
@@ -32,7 +41,12 @@ pub fn load(folder: Path) -> Sheet {
   }
 }
 
-pub fn save(folder: Path, sheet: Sheet) { io.save("{folder}/answers.json", encode(sheet)) }
+pub fn save(folder: Path, sheet: Sheet) {
+  claim before io.save(_, contents, durable) { json.spells(contents, sheet) and durable }
+  claim if succeeds { io.save returned _ }
+
+  io.save("{folder}/answers.json", encode(sheet))
+}
 
 pub fn encode(sheet: Sheet) -> Text {
   claim json.try_decode<Sheet>(result) == sheet

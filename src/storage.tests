@@ -48,3 +48,38 @@ test "a save that fails is reported, and tried again until it works" with scenar
     expect read_file("quiz/answers.json") == encode(sheet_of("AB", []))
   })
 }
+
+test "typing without a pause doesn't put off the save" with scenarios {
+  scenarios.run(main.main, autostart: false, () => {
+    program = open_quiz()
+    for _ in 0..20 {
+      program.type_text("a")
+      wait(100ms)
+    }
+
+    power_loss()
+    expect any keys in 14..=20 {
+      read_file("quiz/answers.json") == encode(sheet_of("A".repeat(keys), []))
+    }
+  })
+}
+
+test "whatever fails, the file is a sheet that was on the screen, and the last one if it exits with 0"
+    with scenarios {
+  scenarios.run(main.main, autostart: false, () => {
+    program = open_quiz()
+    program.type_text("ab\r\rcd")
+    wait(1s)
+    exit_code = simulate(() => {
+      program.type_text("\x04")
+      wait(700ms)
+      program.type_text("\x1a\x11")
+      program.wait_for_exit(1h)
+    })
+
+    power_loss()
+    (kept, removed) = (encode(sheet_of("AB", ["CD"])), encode(sheet_of("AB", [])))
+    saved = read_file("quiz/answers.json")
+    expect saved == kept or (exit_code != 0 and saved == removed)
+  })
+}
