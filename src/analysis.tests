@@ -1,4 +1,4 @@
-import ./examples { class_of, sheet_of }
+import ./examples { class_of, likely_class, sheet_of }
 
 fn verdict(strongest: Str, middle: Str, weakest: Str) -> Verdict {
   examine(class_of(strongest, middle, weakest), 0).verdict
@@ -129,4 +129,18 @@ test "the groups' counts agree with a slow model" (
       expect item.weakest.count(answer) == weakest.count(given => given == answer)
     }
   }
+}
+
+// The tests of the screen and the review rely on this.
+test "the generated classes get every verdict" {
+  var verdicts = List<Verdict>()
+  for seed in 0..60 {
+    verdicts.append(examine_all(likely_class(u64(seed))).map(item => item.verdict))
+  }
+
+  expect verdicts.has(:withdrawn) and verdicts.has(:too_few_pupils) and verdicts.has(:sound)
+  expect verdicts.has(:too_easy) and verdicts.has(:very_hard) and verdicts.has(:favors_weakest)
+  expect verdicts.any(verdict => verdict is :doubtful_key(_))
+  expect verdicts.any(verdict => verdict is :misleads_strongest(_))
+  expect verdicts.any(verdict => verdict is :misleads_class(_))
 }

@@ -1,4 +1,4 @@
-import ./examples { class_of, sheet_of }
+import ./examples { class_of, likely_class, model_mark, model_marks, sheet_of, squeezed }
 
 test "the review has the flags, the rulings, each question's counts and the marks" {
   var sheet = sheet_of("AB", ["AB", "AB", "CB", "AD", "C-", "A."])
@@ -67,4 +67,45 @@ test "a doubtful key is listed first, and the groups have a column each" {
 test "any sheet has a review, even an empty one" (sheet: Sheet) {
   expect write("quiz", sheet).contains("\nMarks\n")
   expect write("quiz", Sheet.new()).contains("Rulings\n-------\nNone.\n")
+}
+
+// The lines under a heading, as far as the next blank one.
+fn section(review: Str, title: Str) -> List<Text> {
+  rest = review.cut_text("\n{heading(title)}").1 else panic("there's no such heading")
+  rest.cut_text("\n\n").0.lines().map(line => squeezed(line))
+}
+
+test "the review of any class has just its flags, and each question's own counts" (seed: u64) {
+  sheet = likely_class(seed)
+  review = write("quiz", sheet)
+  flags = section(review, "Questions to look at").join(" ")
+  for column, question in sheet.questions {
+    item = analysis.examine(sheet, column)
+    Item { everyone, strongest, weakest, verdict } = item
+    is_flagged = verdict is not :withdrawn | :too_few_pupils | :sound
+    expect flags.contains("Q{column + 1} {wording.finding(item)}") == is_flagged
+
+    lines = section(review, "Q{column + 1}, key {wording.accepted(question)}")
+    expect lines[1] == "pupils {everyone.size} {strongest.size} {weakest.size}"
+    for answer in Answer.all {
+      if everyone.count(answer) == 0 { continue }
+      counts = " {everyone.count(answer)} {strongest.count(answer)} {weakest.count(answer)}"
+      expect lines.any(
+        line => line.starts_with(wording.answer_label(answer)) and line.ends_with(counts)
+      )
+    }
+  }
+}
+
+test "the review of any class gives each pupil their own mark" (seed: u64) {
+  sheet = likely_class(seed)
+  lines = section(write("quiz", sheet), "Marks")
+  expect lines.size == sheet.pupils.size + 1
+  for row, pupil in sheet.pupils {
+    (earned, out_of) = model_mark(sheet, pupil, with_rulings: true)
+    var cells = model_marks(sheet, pupil)
+    cells.insert(1, if out_of == 0 { "-" } else { wording.percent(earned, out_of) })
+    ending = if pupil.answers.has(:untyped) { "unfinished" } else { cells.join(" ") }
+    expect lines[row + 1] == "{row + 1} {pupil.name} {ending}"
+  }
 }

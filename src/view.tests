@@ -1,5 +1,5 @@
 // A Session runs the view with no terminal.
-import ./examples { class_of, sheet_of }
+import ./examples { class_of, likely_class, model_marks, sheet_of, squeezed }
 import ./sheet { Sheet }
 
 const up = "\x1b[A"
@@ -22,7 +22,7 @@ fn frame_after(take sheet: Sheet, keys: Str) -> tui.Frame {
 
 // The lines on the screen, with each run of spaces made one.
 fn lines_after(take sheet: Sheet, keys: Str) -> List<Text> {
-  frame_after(sheet, keys).text().lines().map(line => line.words().list().join(" "))
+  frame_after(sheet, keys).text().lines().map(line => squeezed(line))
 }
 
 fn large_sheet() -> Sheet {
@@ -166,3 +166,62 @@ test "a screen of any size can be drawn" (width: u8, height: u8) {
   var session = ui.Session.new((Int(width), Int(height)))
   _ = render(edit session, edit screen)
 }
+
+test "however the grid is scrolled, each count and mark is with its own question or pupil" (
+  seed: u64,
+  rows_up: u8,
+  columns_right: u8,
+) {
+  sheet = likely_class(seed)
+  var app = App.new(sheet)
+  app.perform(:move_by(sheet.pupils.size, 0))
+  app.perform(:go_to_start)
+  app.perform(:move_by(-Int(rows_up % 41), Int(columns_right % 13)))
+  var screen = Screen { app }, session = ui.Session.new((80, 24))
+  lines = render(edit session, edit screen).text().lines().map(line => squeezed(line))
+
+  // The columns in view are read off the screen's own headings.
+  columns = lines[1].words()
+    .filter_map(word => word.strip_prefix("Q")?.to_int())
+    .map(number => Size(number - 1))
+  items = columns.map(column => analysis.examine(sheet, column))
+  expect not items.is_empty()
+  expect lines.has(
+    footer("Right, out of {items[0].everyone.size}", items.map(item => "{item.everyone.right}"))
+  )
+  expect lines.has(
+    footer("Strongest|weakest", items.map(item => "{item.strongest.size}|{item.weakest.size}"))
+  )
+  for answer in wording.listed_answers(sheet) {
+    pairs = items.map(item => "{item.strongest.count(answer)}|{item.weakest.count(answer)}")
+    expect lines.has(footer(wording.answer_label(answer), pairs))
+  }
+
+  expect lines.has(footer("Checkup", items.map(item => wording.tag(item.verdict))))
+
+  var shown = 0
+  for row, pupil in sheet.pupils {
+    line = lines.first_where(line => line.starts_with("{row + 1} {pupil.name}")) else continue
+    shown += 1
+    letters = columns.map(column => {
+      answer = pupil.answers[column]
+      if sheet.questions[column].accepts(answer) {
+        "{answer.symbol}"
+      } else {
+        answer.symbol.lower_ascii()
+      }
+    })
+
+    ending = if pupil.answers.has(:untyped) {
+      "1 to type"
+    } else {
+      model_marks(sheet, pupil).join(" ")
+    }
+
+    expect line.ends_with(" {letters.join(" ")} {ending}")
+  }
+
+  expect shown >= min(sheet.pupils.size, 5)
+}
+
+fn footer(label: Str, cells: [Text]) -> Text { squeezed("{label} {cells.join(" ")}") }

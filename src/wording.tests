@@ -1,4 +1,4 @@
-import ./examples { class_of, sheet_of }
+import ./examples { class_of, likely_class, model_mark, sheet_of }
 
 fn finding_for(strongest: Str, middle: Str, weakest: Str) -> Text {
   finding(analysis.examine(class_of(strongest, middle, weakest), 0))
@@ -41,4 +41,38 @@ test "E is listed only if the key or a pupil has it" {
 test "a large class with hardly any strongest group is told that instead" {
   expect finding_for("BBBB", "", "A".repeat(20))
     .ends_with("Too few strong pupils to check the key.")
+}
+
+test percent {
+  0, 7   => "0%"
+  1, 3   => "33%"
+  2, 3   => "67%"
+  1, 8   => "13%"
+  1, 201 => "0%"
+  7, 7   => "100%"
+}
+
+test "each verdict has the tag that the help gives it" {
+  expect tag(:doubtful_key(:b)) == "KEY?" and tag(:withdrawn) == "out" and tag(:sound) == "ok"
+  expect tag(:too_easy) == "easy" and tag(:very_hard) == "hard" and tag(:too_few_pupils) == ""
+  expect tag(each(:misleads_strongest(:b), :misleads_class(:b), :favors_weakest)) == "trap"
+}
+
+test "a hard question, and one in a class that all ties, are put into words" {
+  expect finding_for("AB----", "AABCD---", "C-----")
+    == "Very hard: 3 of 20 got it right. Was it taught, and was there time? Too few responses to check the key."
+  expect finding_for("", "AAAB".repeat(5), "")
+    == "Nothing stands out: 15 of 20 got it right. Too few strong pupils to check the key."
+}
+
+test "a ruling reports how many full rows went up and down" (seed: u64, question: Question) {
+  was = likely_class(seed)
+  var now = copy was
+  _ = now.apply(:set_question(0, question))
+  changes = was.pupils
+    .filter(pupil => not pupil.answers.has(:untyped))
+    .map(pupil => model_mark(now, pupil, true).0 - model_mark(was, pupil, true).0)
+  expect effect_on_marks(was, now).starts_with(
+    "Marks: {changes.count(step => step == 1)} up, {changes.count(step => step == -1)} down."
+  )
 }
