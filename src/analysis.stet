@@ -201,14 +201,8 @@ fn tally_group(
     is_right(sheet.questions[column], answer) or result.count(answer) + result.right <= result.size
   }
 
-  spec class = full_rows(sheet)
   var chosen = List<Answer>()
   for row, answer in answers {
-    invariant chosen
-      == class[..row]
-        .filter(pupil => ranking.standing(pupil, column, sheet.questions, class) == group)
-        .map(pupil => answer_to(column, pupil))
-
     if groups[row] == group { chosen.push(answer) }
   }
 

@@ -235,6 +235,8 @@ fn retrace(edit sheet: Sheet, edit steps: List<Step>, edit way_back: List<Step>)
   spec was = sheet
   spec taken = step
   back = sheet.apply(step.change)
+
+  // The change was known to lead to the step's sheet, so that's the sheet that there is now.
   proof leads_to_one_sheet(was, taken.change, sheet, taken.sheet)
   way_back.push(Step { change: back, cursor: step.cursor, sheet: proof_only(was) })
   step.cursor
