@@ -13,7 +13,7 @@
 3. A question's own mark is left out when pupils are ranked to judge it.
 4. Pupils with equal scores always land in the same group, and nobody is in a lower group than a pupil who scored less.
 5. A key is flagged as doubtful only with enough responses.
-6. The key changes only when I change it.
+6. A key, a second answer or a withdrawal changes only when I change it, and only for the question that I chose.
 7. What I've typed isn't lost: a slip can be undone, and my work is saved or I'm told that it isn't.
 
 ## Other rules that a user would notice

@@ -60,14 +60,46 @@ Under a question, `10|6` means 10 of the strongest pupils and 6 of the weakest. 
 | ok | None of those |
 
 ## What's proved
-- A pupil's mark is the number of questions, not withdrawn, where they chose the key or the second answer. It's never above what the test is out of.
-- On a question that counts and had no second answer, accepting one adds one mark for those who chose it, and costs nobody a mark. No ruling alters a pupil's answers.
+**Marks**
+- A pupil's mark is the number of questions, not withdrawn, where they chose the key or the second answer. The test is out of what a pupil who chose every key would get, and no mark is above that.
+- Offering a second answer never costs anybody a mark, whatever the letter and the question. On a question that counts, one that's accepted adds one mark for those who chose it. One that would replace another is refused.
+- Withdrawing a question takes off that question's mark and no other. No ruling alters a pupil's answers.
+
+The proofs stop at the function that gives a mark. That the screen and the review show the right mark, and the right "Was", beside each pupil is only tested.
+
+**Groups and flags**
 - The ranking for a question is the same whatever that question's key, rulings and answers are.
-- In that ranking, equal scores are in the same group, and nobody is in a lower group than a pupil who scored less.
-- The number who got a question right is counted from just the full rows.
-- A key is doubted only if 20 pupils with full rows chose a letter, and never if half of the strongest group got the question right.
-- No action changes the key, except typing, Backspace or removal in the key row, and undo or redo.
-- Undoing one change gives back exactly the sheet that there was, and a sheet's saved text reads back as that sheet.
+- Its ends are the top and bottom 27% of the full rows, with ties placed as NOTES.md says. Equal scores are in the same group, and nobody is in a lower group than a pupil who scored less.
+- A question's counts for the class are of just the full rows, and its counts for the strongest and weakest are of just those groups of that ranking.
+- A key is doubted exactly when the question counts, 20 pupils with full rows chose a letter, and more than half of at least five strongest chose the same wrong one. So it's never doubted if half of the strongest got it right.
+- Each question's verdict is the first in the table above that fits its counts, and the flagged questions are just those with KEY?, easy, trap or hard.
+
+The proofs stop at the counts and the verdict. Putting them into words, and under the right question, is only tested.
+
+**The key**
+- Apart from undo and redo, an action leaves every key, second answer and withdrawal as it was, except in these cases:
+  - A letter in the key row sets that question's key, and drops its second answer if that's the same letter. After the last key, it adds a question.
+  - Ctrl-D on a key removes that question. Backspace after the last key removes it if no answer has been typed for it.
+  - Straight after Ctrl-A, a letter gives the cursor's question a second answer if it has none, and Backspace or Delete drops it.
+  - Ctrl-W withdraws or restores the cursor's question.
+- Moving about, going to a flag, saving and exporting leave the whole sheet as it was.
+- The program starts from the sheet that it read. Edits are made only by the handler for keys, which does at most the one action of the key that it's given.
+
+That this handler is given just the keys that were pressed is only tested.
+
+**Your work**
+- A letter typed in an existing pupil's cell goes into that cell, and changes nothing else on the sheet.
+- Every edit can be undone. Undo goes back through exactly the sheets that there were, and redo forward again.
+- A save writes the sheet as it is then, in text that reads back as that sheet. Answers are saved only after the folder has been locked and read.
+- A failed autosave is recorded as a problem to show, and the sheet no longer counts as saved. However the screen closes, short of a kill or a panic outside it, a sheet that doesn't count as saved is then saved or printed.
 
 ## What's only tested
-The 27% cutoffs and each group's counts are compared with a slow model. That a flag is raised when it should be, the screen and its keys, the undo history and the review are tested by examples and generated input. Saving is tested with a full disk, a power cut, signals, a damaged file and two copies open at once. test/large.py runs 500 pupils and 60 questions through the built program.
+- **The screen and the review,** by examples and on generated classes of up to 40 pupils. That includes percentages, averages and "2 up, 0 down".
+- **The rest of typing:** names, blanks, a new pupil's first cell, emptying a cell, removing a pupil, and where the cursor goes.
+- **Saving:** that it happens in time and to the right file, that a failure is shown, and that a damaged file is left alone. The tests use a full or failing disk, crashes, power cuts, signals, and two copies open at once.
+- **Size:** test/large.py runs 500 pupils and 60 questions through the built program.
+
+## What's checked as it runs
+A saved sheet is refused unless every row has one answer for each question, every key is a letter, and no second answer is the same as its key.
+
+The proofs are about calls that finish, and don't rule out a panic. Indexes and sums are checked as they're used. If one fails while a key is handled, the sheet goes back to how it was before that key, and the screen says so.
