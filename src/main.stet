@@ -3,6 +3,7 @@
 // Shows the grid on the terminal until the user quits, and saves it in FOLDER as it changes.
 import cli
 import io
+import json
 import screen_io { ScreenIo }
 import terminal
 import extra/term_ui as ui
@@ -99,6 +100,7 @@ fn run_on_screen(folder: Path, edit state: State) -> ui.Ending {
 fn save_or_print(folder: Path, edit state: State) {
   claim state.screen.app.sheet == old state.screen.app.sheet
   claim if succeeds { state.is_saved() } else { Console.print called }
+  claim before Console.print(text) { json.spells(text, old state.screen.app.sheet) }
 
   state.save(folder) catch e {
     Console.print(storage.encode(state.screen.app.sheet))
