@@ -9,8 +9,7 @@ import terminal
 import extra/term_ui as ui
 import ./app { App }
 import ./review
-import ./sheet { Sheet }
-import ./storage { Problem }
+import ./storage { AnswersFile, Problem }
 import ./view { Screen }
 
 // Nothing acts on the sheet but a key that's pressed, and an export, which leaves it as it was.
@@ -36,34 +35,21 @@ const time_to_stop = 5s
 
 const save_delay = 500ms
 
-// `saved` is the sheet that the folder holds, if that's known.
-type State { screen: Screen, saved: Sheet? }
-
-fn State.is_saved(self) -> Bool { @screen.app.sheet == @saved }
-
-fn State.save(edit self, folder: Path) {
-  // A sheet counts as saved only once it has been.
-  claim if succeeds { @is_saved() } else { @saved is none }
-  claim if succeeds and not (old self).is_saved() { storage.save returned _ }
-  claim before storage.save(_, sheet) { sheet == old @screen.app.sheet }
-  claim @screen.app.sheet == old @screen.app.sheet
-
-  if @is_saved() { return }
-
-  // A save that fails may still have replaced the file.
-  @saved = none
-  storage.save(folder, @screen.app.sheet)
-  @saved = @screen.app.sheet
-}
+type State { screen: Screen, file: AnswersFile }
 
 // Typing can go on after a failure, and the save is tried again until it works.
 fn autosave(folder: Path, edit state: State) {
   claim state.screen.app.sheet == old state.screen.app.sheet
-  claim if storage.save failed _ { state.screen.save_problem is not none }
+  claim before AnswersFile.update(_, _, sheet) { sheet == old state.screen.app.sheet }
+  claim if AnswersFile.update failed _ {
+    state.screen.save_problem is not none and state.file.holds is none
+  }
 
-  if not state.is_saved() and ui.every("save", save_delay) {
+  if state.file.holds != state.screen.app.sheet and ui.every("save", save_delay) {
     state.screen.save_problem = none
-    state.save(folder) catch e { state.screen.save_problem = "{e.unquoted()}" }
+    state.file.update(folder, state.screen.app.sheet) catch e {
+      state.screen.save_problem = "{e.unquoted()}"
+    }
   }
 }
 
@@ -99,10 +85,10 @@ fn run_on_screen(folder: Path, edit state: State) -> ui.Ending {
 
 fn save_or_print(folder: Path, edit state: State) {
   claim state.screen.app.sheet == old state.screen.app.sheet
-  claim if succeeds { state.is_saved() } else { Console.print called }
+  claim if succeeds { state.file.holds == state.screen.app.sheet } else { Console.print called }
   claim before Console.print(text) { json.spells(text, old state.screen.app.sheet) }
 
-  state.save(folder) catch e {
+  state.file.update(folder, state.screen.app.sheet) catch e {
     Console.print(storage.encode(state.screen.app.sheet))
     fail Problem {
       message: "can't save the answers, so they're printed above, to copy into an answers.json: {e}",
@@ -116,8 +102,8 @@ fn run(folder: Path, test_name: Str) -> ui.Ending {
   claim if succeeds { save_or_print returned _ }
 
   _lock = storage.lock(folder)
-  saved = storage.load(folder)
-  var state = State { screen: Screen { app: App.new(saved), test_name }, saved }
+  (sheet, file) = storage.open(folder)
+  var state = State { screen: Screen { app: App.new(sheet), test_name }, file }
 
   // The work is saved however the screen ends.
   ending = run_on_screen(folder, edit state) catch problem {

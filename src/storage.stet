@@ -5,6 +5,10 @@ import ./sheet { Sheet }
 
 pub data Problem { message: LogLine }
 
+// `holds` is the sheet that's in answers.json, if that's known. Other modules can't set it, so a
+// sheet counts as saved only once it has been read or written.
+pub type AnswersFile { pub readonly holds: Sheet? }
+
 // Makes the folder if it's new, and keeps other runs out of it while the lock is held. Two runs
 // would save over each other's typing.
 pub fn lock(folder: Path) -> io.Lock {
@@ -18,6 +22,29 @@ pub fn lock(folder: Path) -> io.Lock {
 
     fail Problem { message: "can't use the folder: {e}" }
   }
+}
+
+pub fn open(folder: Path) -> (Sheet, AnswersFile) {
+  claim if succeeds {
+    any load(_) returned loaded { result.0 == loaded and result.1.holds == loaded }
+  }
+
+  sheet = load(folder)
+  (sheet, AnswersFile { holds: sheet })
+}
+
+// Saves the sheet, unless the file holds it already.
+pub fn AnswersFile.update(edit self, folder: Path, sheet: Sheet) {
+  claim if succeeds { @holds == sheet } else { @holds is none }
+  claim if succeeds and old @holds != sheet { save returned _ }
+  claim before save(_, written) { written == sheet }
+
+  if @holds == sheet { return }
+
+  // A save that fails may still have replaced the file.
+  @holds = none
+  save(folder, sheet)
+  @holds = sheet
 }
 
 // Only a missing file gives an empty sheet, since the next save would erase a damaged one.
