@@ -53,7 +53,7 @@ data Step { change: Change, cursor: Cursor, sheet: ProofOnly<Sheet> }
 pub type App {
   pub readonly sheet: Sheet,
   pub readonly cursor: Cursor,
-  pub notice: Notice? = none,
+  pub readonly notice: Notice? = none,
   // The question whose second answer the next letter will be.
   pub readonly asking_for_second: Size? = none,
   undos: List<Step> = [],
@@ -61,10 +61,8 @@ pub type App {
 }
   claim is_trail_from(@sheet, @undos) and is_trail_from(@sheet, @redos)
 
-  // So the claims on `perform` cover every edit.
-  claim every pub method except [perform] {
-    @sheet == old @sheet and @cursor == old @cursor and @asking_for_second == old @asking_for_second
-  }
+  // So the claims on `perform` cover every edit, and all that can be undone.
+  claim every pub method except [perform] { identical(self, App { ..old self, notice: @notice }) }
 
 // Starts where the typing left off.
 pub fn App.new(take sheet: Sheet) -> App {
