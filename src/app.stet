@@ -132,6 +132,11 @@ pub fn App.perform(edit self, action: Action) {
     )
   }
 
+  // In a pupil's row, an action changes only the cell or name that it's for, or removes the row.
+  claim if old @asking_for_second is none and old @cursor.row >= 0 and action is not :undo | :redo {
+    has_pupils_after(old self, action, @sheet.pupils)
+  }
+
   // Every edit can be undone. Undo and redo each give the latest sheet that they hold, and no
   // other.
   claim if old @asking_for_second is none and action is :undo {

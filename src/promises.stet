@@ -40,6 +40,44 @@ spec fn question_after(app: App, action: Action, question: Question) -> Question
   question
 }
 
+// Whether these are the pupils after an action in a pupil's row, or in the spare one.
+spec fn has_pupils_after(app: App, action: Action, now: [Pupil]) -> Bool {
+  was = app.sheet.pupils
+  if action is :remove and 0 <= app.cursor.row < was.size {
+    return now == was.without(app.cursor.row)
+  }
+
+  may_add = app.cursor.row == was.size and action is :type_char(_)
+  may_rename = app.cursor.column == name_column and action is :type_char(_) | :backspace | :clear
+  was.size <= now.size <= was.size + Int(may_add) and every row in 0..=was.size {
+    (name_in(now, row) == name_in(was, row) or (may_rename and row == app.cursor.row))
+      and every column in 0..app.sheet.questions.size {
+        cell_in(now, row, column) == cell_after(app, action, row, column)
+      }
+  }
+}
+
+spec fn cell_after(app: App, action: Action, row: Int, column: Int) -> Answer {
+  if row == app.cursor.row and column == app.cursor.column {
+    if letter_typed(action) is some(letter) { return letter }
+    if action is :type_char(' ' | '-') { return :blank }
+    if action is :clear { return :untyped }
+  }
+
+  if row == app.cursor.row and column == app.cursor.column - 1 and action is :backspace {
+    return :untyped
+  }
+
+  cell_in(app.sheet.pupils, row, column)
+}
+
+// The spare row is untyped, and has no name.
+spec fn cell_in(pupils: [Pupil], row: Int, column: Int) -> Answer {
+  pupils.get(row)?.answers.get(column) else :untyped
+}
+
+spec fn name_in(pupils: [Pupil], row: Int) -> Text { pupils.get(row)?.name else "" }
+
 spec fn letter_typed(action: Action) -> Choice? {
   match action {
     :type_char('a' | 'A') => :a
