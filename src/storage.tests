@@ -1,6 +1,6 @@
 // These tests run whole copies of the program on a simulated machine.
 import server/scenarios {
-  HostProcess, becomes_true, power_loss, read_file, set_disk_fault, start_command, wait,
+  HostProcess, becomes_true, power_loss, read_file, set_disk_fault, start_command, wait, write_file,
 }
 import ./examples { sheet_of }
 import ./main
@@ -81,5 +81,24 @@ test "whatever fails, the file is a sheet that was on the screen, and the last o
     (kept, removed) = (encode(sheet_of("AB", ["CD"])), encode(sheet_of("AB", [])))
     saved = read_file("quiz/answers.json")
     expect saved == kept or (exit_code != 0 and saved == removed)
+  })
+}
+
+// The lock goes with the folder, so it doesn't keep a second run out of a new one of that name.
+test "another test's answers that take this one's place aren't saved over" with scenarios {
+  scenarios.run(main.main, autostart: false, () => {
+    program = open_quiz()
+    program.type_text("ab")
+    wait(1s)
+    other = encode(sheet_of("DD", ["DC"]))
+    write_file("quiz/answers.json", other)
+    program.type_text("c")
+    wait(1s)
+    expect read_file("quiz/answers.json") == other
+    expect program.terminal_output().contains("NOT SAVED")
+
+    program.type_text("\x11")
+    expect program.wait_for_exit(1s) == 1 and read_file("quiz/answers.json") == other
+    expect program.terminal_output().contains(encode(sheet_of("ABC", [])))
   })
 }
