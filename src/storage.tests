@@ -1,6 +1,7 @@
 // These tests run whole copies of the program on a simulated machine.
 import server/scenarios {
-  HostProcess, becomes_true, power_loss, read_file, set_disk_fault, start_command, wait, write_file,
+  HostProcess, becomes_true, power_loss, read_file, remove_file, set_disk_fault, start_command,
+  wait, write_file,
 }
 import ./examples { sheet_of }
 import ./main
@@ -100,5 +101,59 @@ test "another test's answers that take this one's place aren't saved over" with 
     program.type_text("\x11")
     expect program.wait_for_exit(1s) == 1 and read_file("quiz/answers.json") == other
     expect program.terminal_output().contains(encode(sheet_of("ABC", [])))
+  })
+}
+
+type Happening =
+  | add_key
+  | undo
+  | pause
+  | disk_fails(after: FewCalls)
+  | disk_recovers
+  | file_is_replaced(is_valid: Bool)
+  | file_is_removed
+
+type FewCalls = Int where 0 <= it <= 8
+type Happenings = List<Happening> where it.size <= 12
+
+test "whatever happens to the file, a run saves over its own work and nobody else's" (
+  happenings: Happenings,
+) with scenarios {
+  scenarios.run(main.main, autostart: false, () => {
+    program = open_quiz()
+    var keys = 0, theirs: Text? = none
+    for happening in happenings {
+      match happening {
+        :add_key => {
+          program.type_text("a")
+          keys += 1
+        }
+        :undo => {
+          program.type_text("\x1a")
+          keys = max(keys - 1, 0)
+        }
+        :pause => wait(1s)
+        :disk_fails(calls) => set_disk_fault(:error_after(calls), optional: true)
+        :disk_recovers => set_disk_fault(:ok)
+        :file_is_replaced(is_valid) => {
+          contents = if is_valid { encode(sheet_of("DD", ["DC"])) } else { "shopping list" }
+          write_file("quiz/answers.json", contents)
+          theirs = contents
+        }
+        :file_is_removed => {
+          remove_file("quiz/answers.json")
+          theirs = none
+        }
+      }
+
+      wait(300ms)
+    }
+
+    set_disk_fault(:ok)
+    program.type_text("b\x11")
+    mine = encode(sheet_of("A".repeat(keys) + "B", []))
+    expect program.wait_for_exit(1s) == if theirs is none { 0 } else { 1 }
+    expect read_file("quiz/answers.json") == (theirs else mine)
+    expect theirs is none or program.terminal_output().contains(mine)
   })
 }
