@@ -22,6 +22,7 @@ claim before App.new(sheet) {
 // The answers are saved only by a run that has got the lock, and has then read them.
 claim before storage.load(_) { storage.lock returned _ }
 claim before storage.save(_, _) { storage.load returned _ }
+claim never uses storage.save except [AnswersFile.update]
 claim never uses files except [storage.lock, storage.load, storage.save, storage.export_review]
 
 // Checks the questions of a multiple-choice test. FOLDER keeps that test's answers and review, and
@@ -48,7 +49,7 @@ fn autosave(folder: Path, edit state: State) {
   if state.file.holds != state.screen.app.sheet and ui.every("save", save_delay) {
     state.screen.save_problem = none
     state.file.update(folder, state.screen.app.sheet) catch e {
-      state.screen.save_problem = "{e.unquoted()}"
+      state.screen.save_problem = "{e.message}"
     }
   }
 }
@@ -91,7 +92,7 @@ fn save_or_print(folder: Path, edit state: State) {
   state.file.update(folder, state.screen.app.sheet) catch e {
     Console.print(storage.encode(state.screen.app.sheet))
     fail Problem {
-      message: "can't save the answers, so they're printed above, to copy into an answers.json: {e}",
+      message: "can't save the answers, so they're printed above, to copy into an answers.json: {e.message}",
     }
   }
 }

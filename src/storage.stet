@@ -5,9 +5,14 @@ import ./sheet { Sheet }
 
 pub data Problem { message: LogLine }
 
-// `holds` is the sheet that's in answers.json, if that's known. Other modules can't set it, so a
-// sheet counts as saved only once it has been read or written.
-pub type AnswersFile { pub readonly holds: Sheet? }
+// What this run knows of answers.json.
+pub type AnswersFile {
+  // The sheet that's in it, if that's known. Other modules can't set this, so a sheet counts as
+  // saved only once it has been read or written.
+  pub readonly holds: Sheet?,
+  // What this run may have left in it. After a failed save, that's the old sheet or the new.
+  ours: List<Sheet>,
+}
 
 // Makes the folder if it's new, and keeps other runs out of it while the lock is held. Two runs
 // would save over each other's typing.
@@ -26,11 +31,13 @@ pub fn lock(folder: Path) -> io.Lock {
 
 pub fn open(folder: Path) -> (Sheet, AnswersFile) {
   claim if succeeds {
-    any load(_) returned loaded { result.0 == loaded and result.1.holds == loaded }
+    any load(_) returned loaded {
+      result.0 == loaded and result.1 == AnswersFile { holds: loaded, ours: [loaded] }
+    }
   }
 
   sheet = load(folder)
-  (sheet, AnswersFile { holds: sheet })
+  (sheet, AnswersFile { holds: sheet, ours: [sheet] })
 }
 
 // Saves the sheet, unless the file holds it already.
@@ -39,12 +46,31 @@ pub fn AnswersFile.update(edit self, folder: Path, sheet: Sheet) {
   claim if succeeds and old @holds != sheet { save returned _ }
   claim before save(_, written) { written == sheet }
 
+  // Nobody else's work is saved over, or ever comes to count as this run's.
+  claim before save(_, _) {
+    last load returned found and (old self).may_replace(found, sheet)
+  }
+
+  claim every known in @ours { (old self).may_replace(known, sheet) }
+
   if @holds == sheet { return }
 
   // A save that fails may still have replaced the file.
   @holds = none
-  save(folder, sheet)
-  @holds = sheet
+
+  // The lock doesn't stop a file being copied in, or a new folder taking this one's name.
+  found = load(folder)
+  if found != Sheet.new() and found != sheet and not @ours.has(found) {
+    fail Problem { message: "answers.json was changed by something else" }
+  }
+
+  @ours = [found, sheet]
+  save(folder, sheet) catch e { fail Problem { message: "{e.unquoted()}" } }
+  self = AnswersFile { holds: sheet, ours: [sheet] }
+}
+
+spec fn AnswersFile.may_replace(self, found: Sheet, sheet: Sheet) -> Bool {
+  @ours.has(found) or found == sheet or (found.questions.is_empty() and found.pupils.is_empty())
 }
 
 // Only a missing file gives an empty sheet, since the next save would erase a damaged one.
