@@ -144,3 +144,11 @@ test "a file that's given as the folder is left alone" {
   expect main() == 1 and Log.lines.any(line => line.contains("can't use the folder"))
   expect io.read_text("quiz") == "my notes"
 }
+
+test "a review that can't be written is reported on the help page too" {
+  run_as_written()
+  io.make_folders("quiz/review.txt")
+  Stdin.after(1s, "ab?{ctrl_e}")
+  Stdin.after(2s, ctrl_q)
+  expect main() == 0 and Stdout.out.contains("review wasn't written")
+}

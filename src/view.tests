@@ -109,6 +109,12 @@ test "a window that's too small says so, and takes no answers" {
   expect screen.app.sheet == Sheet.new()
 }
 
+test "a window that's too small still says that the work isn't saved" {
+  var screen = Screen { app: App.new(Sheet.new()), save_problem: "the disk is full" }
+  var session = ui.Session.new((49, 19))
+  expect render(edit session, edit screen).text().contains("NOT SAVED")
+}
+
 type TestKey = Int where 0 <= it < 22
 
 test "whatever is pressed, the cursor is in view" (
@@ -159,6 +165,11 @@ test "the end of a long name shows while it's typed" {
 test "a paste changes nothing, and says so" {
   lines = lines_after(Sheet.new(), "\x1b[200~abcd\x1b[201~")
   expect lines[2] == "Key _ Mark" and lines.has("Pasted text isn't read. Please type it.")
+}
+
+test "a paste in place of a second answer changes nothing, and says so" {
+  lines = lines_after(sheet_of("AB", ["AB"]), "\r{ctrl_a}\x1b[200~c\x1b[201~")
+  expect lines[2] == "Key A B _ Mark" and lines.has("Pasted text isn't read. Please type it.")
 }
 
 test "a screen of any size can be drawn" (width: u8, height: u8) {
