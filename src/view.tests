@@ -115,6 +115,28 @@ test "a window that's too small still says that the work isn't saved" {
   expect render(edit session, edit screen).text().contains("NOT SAVED")
 }
 
+type PageKey = Int where 0 <= it < 5
+
+test "on every page, and in a small window, a failed save and the last warning are both shown" (
+  keys: List<PageKey>,
+  extra_width: u8,
+  extra_height: u8,
+) {
+  var screen = Screen { app: App.new(sheet_of("AB", ["A."])), save_problem: "the disk is full" }
+  var session = ui.Session.new((80, 24))
+  _ = render(edit session, edit screen)
+  session.send_keys(keys.map(key => ["?", ctrl_a, "\r", up, "a"][key]).join(""))
+  session.send_event(:paste("abc"))
+  text = render(edit session, edit screen).text()
+  expect screen.shows_help or text.contains("Pasted text isn't read")
+
+  screen.app.warn("It went wrong.")
+  session.resize((20 + extra_width / 4, 8 + extra_height / 8))
+  shown = render(edit session, edit screen).text()
+  expect shown.contains("NOT SAVED")
+  expect shown.contains("It went wrong.")
+}
+
 type TestKey = Int where 0 <= it < 22
 
 test "whatever is pressed, the cursor is in view" (
