@@ -23,10 +23,10 @@
 - "Was", and "Before rulings" in the review, is the mark under today's key with no second answers or withdrawals.
 - If two wrong letters drew equally many pupils, the earlier one is named. Percentages are rounded to the nearest whole, with a half going up.
 - The counts for E are shown only if the key or a pupil has an E.
-- Typing stops at the end of a row until Enter is pressed, so that a skipped or doubled letter is noticed. Pasted text is refused.
+- Typing stops at the end of a row until Enter is pressed, so that a skipped or doubled letter is noticed. Pasted text is refused, and cancels Ctrl-A.
 - A letter after the last key adds a question, which makes every row unfinished until it's filled in.
 - A sheet reopens at its first untyped cell. Undo goes back only to the start of the session.
 - Work is saved within about half a second, and again on leaving. A failed save is shown at the top and tried again, even if the edit has since been undone. If the last one fails too, the sheet is printed and the exit code is 1.
 - An answers.json that can't be read is never overwritten, and a test can be open in only one window. Nor is one that something else has changed since the program read or wrote it, unless it has no questions or pupils. That counts as a failed save until the file is moved away.
 - Exporting replaces the folder's review.txt.
-- The grid needs a window of 50 by 20. In a smaller one, nothing can be typed.
+- The grid needs a window of 50 by 20. In a smaller one, nothing can be typed, but a failed save or export is still shown.

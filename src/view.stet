@@ -2,7 +2,7 @@
 import extra/term_ui as ui
 import extra/tui { Event, Style }
 import ./analysis
-import ./app { Action, App, Place }
+import ./app { Action, App, Notice, Place }
 import ./grid { Layout, Scroll }
 import ./wording
 
@@ -25,10 +25,7 @@ pub fn show(edit screen: Screen) {
   if ui.is_pressed(:char('q'), mods: :ctrl) { ui.quit() }
   ui.with_size((width, height) => {
     if width < min_width or height < min_height {
-      // Keys do nothing here, since their effect couldn't be seen.
-      ui.text(
-        "Please make the window at least {min_width} by {min_height}, or press Ctrl-Q to quit."
-      )
+      too_small_page(screen)
     } else if screen.shows_help {
       help_page(edit screen)
     } else {
@@ -38,6 +35,13 @@ pub fn show(edit screen: Screen) {
 
   // Ctrl-Z means undo, so it mustn't suspend the program when the grid isn't there to take it.
   _ = ui.is_pressed(:char('z'), mods: :ctrl)
+}
+
+// Nothing can be typed here, since its effect couldn't be seen.
+fn too_small_page(screen: Screen) {
+  title_line(screen)
+  ui.text("Please make the window at least {min_width} by {min_height}, or press Ctrl-Q to quit.")
+  if screen.app.notice is some(notice) { notice_line(notice) }
 }
 
 fn grid_page(edit screen: Screen) {
@@ -61,6 +65,7 @@ fn grid_page(edit screen: Screen) {
 fn help_page(edit screen: Screen) {
   title_line(screen)
   ui.scroll("help", () => ui.text(help))
+  if screen.app.notice is some(notice) { notice_line(notice) }
   ui.label("Press Esc to go back.", style: Style { dim: true })
   if ui.is_pressed(:escape) or ui.is_pressed(:enter) or ui.is_pressed(:char('?')) {
     screen.shows_help = false
@@ -72,12 +77,8 @@ fn handle(edit app: App, event: Event, page_rows: Int) -> Bool {
   claim before App.perform(_, action) { action_for(event, page_rows) == action }
   claim App.perform.calls.size <= 1
 
-  if event is :paste(_) {
-    app.warn("Pasted text isn't read. Please type it.")
-    return true
-  }
-
   app.perform(action_for(event, page_rows) else return false)
+  if event is :paste(_) { app.warn("Pasted text isn't read. Please type it.") }
   true
 }
 
@@ -117,7 +118,7 @@ fn action_for(event: Event, page_rows: Int) -> Action? {
     :key(:char('d'), :ctrl) => :remove
     :key(:char('z'), :ctrl) => :undo
     :key(:char('y'), :ctrl) => :redo
-    :key(:escape, _) => :cancel
+    :key(:escape, _) | :paste(_) => :cancel
     else => none
   }
 }
@@ -156,7 +157,10 @@ fn status_line(app: App) {
     return ui.label(prompt, style: Style { reverse: true })
   }
 
-  notice = app.notice else return ui.label(hint(app.place()))
+  if app.notice is some(notice) { notice_line(notice) } else { ui.label(hint(app.place())) }
+}
+
+fn notice_line(notice: Notice) {
   ui.label(notice.text, style: Style {
     color: if notice.is_warning { :yellow } else { :green },
     bold: true,
