@@ -115,6 +115,20 @@ test "a window that's too small still says that the work isn't saved" {
   expect render(edit session, edit screen).text().contains("NOT SAVED")
 }
 
+// All that the screen says, on one line.
+fn words_after(take sheet: Sheet, keys: Str, size: (Int, Int)) -> Text {
+  var screen = Screen { app: App.new(sheet) }, session = ui.Session.new(size)
+  _ = render(edit session, edit screen)
+  session.send_keys(keys, uses_alt: false)
+  squeezed(render(edit session, edit screen).text())
+}
+
+test "the smallest window still says that a key wasn't checked, and how to change a second answer" {
+  sheet = class_of("AAA", "AABC", "ABD")
+  expect words_after(sheet, "\r", (50, 20)).contains("Too few responses to check the key.")
+  expect words_after(sheet, "\r{ctrl_a}b{ctrl_a}c", (50, 20)).contains("Ctrl-A, then Backspace.")
+}
+
 type PageKey = Int where 0 <= it < 5
 
 test "on every page, and in a small window, a failed save and the last warning are both shown" (
