@@ -129,6 +129,30 @@ test "the smallest window still says that a key wasn't checked, and how to chang
   expect words_after(sheet, "\r{ctrl_a}b{ctrl_a}c", (50, 20)).contains("Ctrl-A, then Backspace.")
 }
 
+type RulingKey = Int where 0 <= it < 8
+
+test "in any window that has the grid, the finding and the notice are shown in full" (
+  seed: u64,
+  keys: List<RulingKey>,
+  extra_width: u8,
+) {
+  var screen = Screen { app: App.new(likely_class(seed)) }
+  var session = ui.Session.new((min_width + extra_width % 40, min_height))
+  _ = render(edit session, edit screen)
+  for key in keys.first_items(10) {
+    session.send_keys(["\r", up, "\x1b[C", ctrl_a, ctrl_w, "a", "e", "x"][key])
+    words = squeezed(render(edit session, edit screen).text())
+    if screen.app.question_at_cursor() is some(column) {
+      expect words.contains(wording.finding(analysis.examine(screen.app.sheet, column)))
+    }
+
+    if screen.app.notice is some(notice) { expect words.contains(notice.text) }
+    if screen.app.asking_for_second is not none {
+      expect words.contains("Esc keeps it.") or words.contains("Esc to cancel.")
+    }
+  }
+}
+
 type PageKey = Int where 0 <= it < 5
 
 test "on every page, and in a small window, a failed save and the last warning are both shown" (
