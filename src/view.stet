@@ -16,7 +16,7 @@ pub data Screen {
 
 const help: Str = embed "help.txt"
 
-// The least that shows the frozen rows with two pupils and two questions between them.
+// The least that shows the frozen rows with a pupil and two questions between them.
 const min_width = 50
 const min_height = 20
 
@@ -29,7 +29,7 @@ pub fn show(edit screen: Screen) {
     } else if screen.shows_help {
       help_page(edit screen)
     } else {
-      grid_page(edit screen)
+      grid_page(edit screen, width)
     }
   })
 
@@ -41,10 +41,10 @@ pub fn show(edit screen: Screen) {
 fn too_small_page(screen: Screen) {
   title_line(screen)
   ui.text("Please make the window at least {min_width} by {min_height}, or press Ctrl-Q to quit.")
-  if screen.app.notice is some(notice) { notice_line(notice) }
+  if screen.app.notice is some(notice) { show_notice(notice) }
 }
 
-fn grid_page(edit screen: Screen) {
+fn grid_page(edit screen: Screen, window_width: Size) {
   title_line(screen)
   if ui.is_pressed(:char('?')) or ui.is_pressed(:function(1)) { screen.shows_help = true }
   ui.with_size((width, height) => {
@@ -54,18 +54,14 @@ fn grid_page(edit screen: Screen) {
     ui.on_event(event => handle(edit screen.app, event, layout.visible_rows))
   })
 
-  ui.column(height: :fixed(2), () => finding_lines(screen.app))
-  status_line(screen.app)
-  ui.label(
-    "? help  ^Q quit  ^A accept 2nd  ^W withdraw  ^E export  ^Z undo  (^ is Ctrl)",
-    style: Style { dim: true },
-  )
+  ui.column(height: :fixed(if window_width < 80 { 3 } else { 2 }), () => finding_lines(screen.app))
+  ui.column(height: :fixed(2), () => status_lines(screen.app, window_width))
 }
 
 fn help_page(edit screen: Screen) {
   title_line(screen)
   ui.scroll("help", () => ui.text(help))
-  if screen.app.notice is some(notice) { notice_line(notice) }
+  if screen.app.notice is some(notice) { show_notice(notice) }
   ui.label("Press Esc to go back.", style: Style { dim: true })
   if ui.is_pressed(:escape) or ui.is_pressed(:enter) or ui.is_pressed(:char('?')) {
     screen.shows_help = false
@@ -146,7 +142,8 @@ fn finding_lines(app: App) {
   ui.text("Q{column + 1} {wording.finding(item)}", style: grid.verdict_style(item.verdict))
 }
 
-fn status_line(app: App) {
+// A message that needs two rows takes the row of keys too.
+fn status_lines(app: App, width: Size) {
   if app.asking_for_second is some(column) {
     prompt = if app.sheet.questions[column].second is some(second) {
       "Q{column + 1} has the second answer {second.symbol}. Backspace drops it, and Esc keeps it."
@@ -154,14 +151,23 @@ fn status_line(app: App) {
       "Second answer for Q{column + 1}? Type its letter, or Esc to cancel."
     }
 
-    return ui.label(prompt, style: Style { reverse: true })
+    ui.text(prompt, style: Style { reverse: true })
+    if tui.display_width(prompt) > width { return }
+  } else if app.notice is some(notice) {
+    show_notice(notice)
+    if tui.display_width(notice.text) > width { return }
+  } else {
+    ui.label(hint(app.place()))
   }
 
-  if app.notice is some(notice) { notice_line(notice) } else { ui.label(hint(app.place())) }
+  ui.label(
+    "? help  ^Q quit  ^A accept 2nd  ^W withdraw  ^E export  ^Z undo  (^ is Ctrl)",
+    style: Style { dim: true },
+  )
 }
 
-fn notice_line(notice: Notice) {
-  ui.label(notice.text, style: Style {
+fn show_notice(notice: Notice) {
+  ui.text(notice.text, style: Style {
     color: if notice.is_warning { :yellow } else { :green },
     bold: true,
   })
