@@ -64,6 +64,12 @@ test "a doubtful key is listed first, and the groups have a column each" {
   expect lines.has("share right        25%        17%      33%")
 }
 
+test "a class that's too small to judge isn't told that there's nothing to look at" {
+  review = write("quiz", sheet_of("AB", ["CB", "CB", "CB", "CB", "C."]))
+  expect section(review, "Questions to look at")
+    == ["Not judged yet: that takes 5 pupils with full rows."]
+}
+
 test "any sheet has a review, even an empty one" (sheet: Sheet) {
   expect write("quiz", sheet).contains("\nMarks\n")
   expect write("quiz", Sheet.new()).contains("Rulings\n-------\nNone.\n")
