@@ -103,6 +103,14 @@ test "the review of any class has just its flags, and each question's own counts
   }
 }
 
+test "the review finds nothing to look at just when every question that counts is sound" (
+  seed: u64,
+) {
+  sheet = likely_class(seed)
+  is_clean = analysis.examine_all(sheet).all(item => item.verdict is :sound | :withdrawn)
+  expect (section(write("quiz", sheet), "Questions to look at") == ["None."]) == is_clean
+}
+
 test "the review of any class gives each pupil their own mark" (seed: u64) {
   sheet = likely_class(seed)
   lines = section(write("quiz", sheet), "Marks")
