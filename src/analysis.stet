@@ -222,6 +222,11 @@ pub fn flagged_columns(items: [Item]) -> List<Size> {
     .filter(column => items[column].verdict.is_flag())
 }
 
+// If so, the lack of a flag says nothing.
+pub fn is_too_soon_to_judge(items: [Item]) -> Bool {
+  items.any(item => item.verdict is :too_few_pupils)
+}
+
 pub fn examine_all(sheet: Sheet) -> List<Item> {
   claim result.size == sheet.questions.size
   claim every column, item in result { item == examine(sheet, column) }

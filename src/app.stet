@@ -199,7 +199,9 @@ fn App.move_by(edit self, rows: Int, columns: Int) {
 
 // Goes round to the first flag after the last.
 fn App.go_to_next_flag(edit self) {
-  flagged = analysis.flagged_columns(analysis.examine_all(@sheet))
+  items = analysis.examine_all(@sheet)
+  if analysis.is_too_soon_to_judge(items) { return @inform(wording.not_judged) }
+  flagged = analysis.flagged_columns(items)
   first = flagged.first() else return @inform("No question is flagged.")
   next = flagged.first_where(column => column > @cursor.column) else first
   @move_to(@cursor.row, next)

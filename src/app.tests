@@ -219,7 +219,11 @@ test "the flagged questions can be visited in turn" {
 
   var small = class_at_first_question()
   small.perform(:go_to_next_flag)
-  expect small.notice_text() == "No question is flagged." and small.question_at_cursor() == 0
+  expect small.notice_text() == wording.not_judged and small.question_at_cursor() == 0
+
+  var sound = App.new(sheet_of("A", ["A", "A", "A", "B", "C"]))
+  sound.perform(:go_to_next_flag)
+  expect sound.notice_text() == "No question is flagged." and sound.place() == :name(5)
 }
 
 test "going to a doubted key leaves it as it was" {

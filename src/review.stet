@@ -40,6 +40,7 @@ fn or_none(take text: Text) -> Text {
 }
 
 fn flagged(items: [Item]) -> Text {
+  if analysis.is_too_soon_to_judge(items) { return paragraph(wording.not_judged) }
   findings = analysis.flagged_columns(items)
     .map(column => paragraph("Q{column + 1} {wording.finding(items[column])}"))
   or_none(findings.join(""))

@@ -9,6 +9,9 @@ pub const method =
     + "A key is doubted only once {analysis.min_responses_to_doubt_key} pupils have chosen a letter. "
     + "A flag is a reason to reread the question, and nothing is changed for you."
 
+pub const not_judged =
+  "Not judged yet: that takes {analysis.min_pupils_to_judge} pupils with full rows."
+
 // What goes under a question in the grid.
 pub table tag(verdict: Verdict) -> Str {
   :withdrawn       => "out"
@@ -37,8 +40,7 @@ pub fn finding(item: Item) -> Text {
   by_group = "{strongest.right} of the {strongest.size} strongest and {weakest.right} of the {weakest.size} weakest"
   text = match verdict {
     :withdrawn => return "Withdrawn: it doesn't count toward anyone's mark."
-    :too_few_pupils =>
-      return "Not judged yet: that takes {analysis.min_pupils_to_judge} pupils with full rows."
+    :too_few_pupils => return not_judged
     :doubtful_key(rival) => "Check the key: {strongest.count(rival)} of the {strongest.size} strongest pupils chose {rival.symbol}, and {strongest.right} got it right. Could {rival.symbol} be correct?"
     :too_easy => "Too easy: {right}, so it says little about who needs help."
     :misleads_strongest(lure) => "Misleading: {lure.symbol} drew {strongest.count(lure)} of the {strongest.size} strongest pupils. Is the wording clear?"
