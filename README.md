@@ -88,15 +88,15 @@ The proofs stop at the counts and the verdict. Putting them into words, and unde
 That this handler is given just the keys that were pressed is only tested.
 
 **Your work**
-- In a pupil's row, or the spare one, a letter or a blank goes into the cursor's cell, Delete empties it, Backspace empties the one before, and Ctrl-D removes that row. Apart from undo and redo, no other answer changes there, and a name changes only when the cursor is on it.
+- In a pupil's row, or the spare one, a letter or a blank goes into the cursor's cell, Delete empties it, Backspace empties the one before, and Ctrl-D removes that row. Apart from undo and redo, no other answer changes there, and a name changes only when the cursor is on it. The key straight after Ctrl-A changes no pupil.
 - Every edit can be undone. Undo goes back through exactly the sheets that there were, and redo forward again.
 - A save writes the sheet as it is then, in text that reads back as that sheet. Answers are saved only after the folder has been locked and read.
 - Each save reads the file first, and goes ahead only if it finds no answers there, or a sheet that this run opened with or has tried to save. A change in the instant between that read and the write would still be lost.
 - A failed autosave is recorded as a problem to show, and the sheet no longer counts as saved. However the screen closes, short of a kill or a panic outside it, a sheet that doesn't count as saved is then saved or printed.
 
 ## What's only tested
-- **The screen and the review,** by examples and on generated classes of up to 40 pupils. That includes percentages, averages and "2 up, 0 down".
-- **The rest of typing:** how a name is spelt, and where the cursor goes.
+- **The screen and the review,** by examples and on generated classes of up to 40 pupils. That includes percentages, averages and "2 up, 0 down", that warnings show on every page, and that findings fit a narrow window.
+- **The rest of typing:** that each key does give its action, how a name is spelt, and where the cursor goes.
 - **Saving:** that it happens in time and to the right file, that a failure is shown, and that a damaged file is left alone. The tests use a full or failing disk, crashes, power cuts, signals, two copies open at once, and a file that's replaced during a run.
 - **Size:** test/large.py runs 500 pupils and 60 questions through the built program.
 

@@ -57,7 +57,7 @@ test "the review has the flags, the rulings, each question's counts and the mark
     """
 }
 
-test "a doubtful key is listed first, and the groups have a column each" {
+test "a doubtful key is listed, and the groups have a column each" {
   lines = write("quiz", class_of("BBBBAC", "BBBBAACD", "ACDACD")).lines()
   expect lines[5].starts_with("Q1 Check the key: 4 of the 6 strongest pupils chose B")
   expect lines.has("chose B              8          4        0")

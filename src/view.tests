@@ -88,6 +88,12 @@ test "Ctrl-D removes a row, Ctrl-Z undoes that, and Ctrl-Y does it again" {
   expect lines_after(Sheet.new(), keys + "\x1a\x19")[4] == "1 (next pupil) ·"
 }
 
+test "Backspace takes back the letter before the cursor, and Delete the one under it" {
+  keys = "abc\r\rabc{left}"
+  expect lines_after(Sheet.new(), keys + each("\x7f", "\x08"))[4] == "1 A · C 1 to type"
+  expect lines_after(Sheet.new(), keys + "\x1b[3~")[4] == "1 A B · 1 to type"
+}
+
 test "between rows, the flagged questions are listed with the doubtful keys first" {
   sheet = sheet_of("AAA", List.filled(10, "AAB"[..]) + List.filled(10, "A-C"[..]))
   expect lines_after(sheet, "")[20] == "To look at (Ctrl-F): Q3 KEY?, Q1 easy"
