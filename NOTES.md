@@ -6,6 +6,9 @@
 - **Does a half-typed or absent pupil count?** Taken as no: a pupil counts once every cell of the row is typed. A question that the pupil left out is typed as a blank, and counts as wrong.
 - **Which letters are answers?** Taken as A to E. Any other letter is refused as a slip of the finger.
 - **What if a question already has a second answer, and another is offered?** Taken as refused, since replacing the first would cost pupils a mark, and the spec has no third answer.
+- **Should `?` open the help in the middle of a row?** It does. A trainee who types it for an unreadable answer without looking up loses the rest of that row to the help page. Enter closes the help, and any A to E in the next name then fills the empty cells. The alternative is to refuse `?` in an answer's cell, leaving F1.
+- **Should one pupil's slip be enough for "the weakest did better"?** It is, in a small class: 1 of 2 strongest against 3 of 3 weakest is flagged as a trap. The alternative is to ask for two, as the rule on a wrong letter does.
+- **Where should the work go if it can't be saved and the window is closed?** It's printed, so it goes with the window, after NOT SAVED has been shown. The alternative is a rescue copy outside the test's folder, which the program isn't now allowed to write.
 
 ## Rules that must always hold
 1. A pupil gets one mark for each question where they chose the key or the accepted second answer. A withdrawn question counts for nobody.
@@ -26,7 +29,8 @@
 - Typing stops at the end of a row until Enter is pressed, so that a skipped or doubled letter is noticed. Pasted text is refused, and cancels Ctrl-A.
 - A letter after the last key adds a question, which makes every row unfinished until it's filled in.
 - A sheet reopens at its first untyped cell. Undo goes back only to the start of the session.
-- Work is saved within about half a second, and again on leaving. A failed save is shown at the top and tried again, even if the edit has since been undone. If the last one fails too, the sheet is printed and the exit code is 1.
-- An answers.json that can't be read is never overwritten, and a test can be open in only one window. Nor is one that something else has changed since the program read or wrote it, unless it has no questions or pupils. That counts as a failed save until the file is moved away.
-- Exporting replaces the folder's review.txt.
+- Work is saved within about half a second, and again on leaving. A failed save is shown at the top and tried again, even if the edit has since been undone. If the last one fails too, the sheet is printed and the exit code is 1, or the signal's if one stopped the program.
+- A test can be open in only one window.
+- An answers.json that can't be read is never overwritten. Nor is one that something else has changed since the program read or wrote it, unless it has no questions or pupils. Saves fail until that file is moved away.
+- Exporting replaces the folder's review.txt. With under five full rows, the review and Ctrl-F say that nothing has been judged yet.
 - The grid needs a window of 50 by 20. In a smaller one, nothing can be typed, but a failed save or export is still shown.
