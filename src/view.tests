@@ -8,6 +8,7 @@ const home = "\x1b[H"
 const ctrl_a = "\x01"
 const ctrl_w = "\x17"
 const page_up = "\x1b[5~"
+const f1 = "\x1bOP"
 
 fn render(edit session: ui.Session, edit screen: Screen) -> tui.Frame {
   session.render((edit provider) => with ui.View = edit provider { show(edit screen) })
@@ -104,6 +105,29 @@ test "the help fits a usual terminal, and keys typed there don't reach the grid"
   lines = lines_after(Sheet.new(), "a?b")
   expect lines[1].starts_with("Type the key") and lines[21].starts_with("A flag is a reason")
   expect lines_after(Sheet.new(), "a?b\x1bc")[2] == "Key A C _ Mark"
+}
+
+const unreadable_answer = "abcdabcd\rAma\rab?"
+
+test "a question mark is refused in an answer's cell, and the next pupil keeps her own row" {
+  lines = lines_after(Sheet.new(), unreadable_answer)
+  expect lines[4] == "1 Ama A B · · · · · · 6 to type"
+  expect lines[20].starts_with("Q3 ")
+  expect lines[22] == "Type a letter from A to E, or Space for a blank."
+
+  short = unreadable_answer + "dabcd\r"
+  expect lines_after(Sheet.new(), short)[22].starts_with("Row 1 is short of 1 answer,")
+  expect lines_after(Sheet.new(), short + "Abena Darko\rbbbbbbbb\r")[4..6]
+    == ["1 Ama A B d a b c d · 1 to type", "2 Abena Darko b B b b b B b b 2/8"]
+}
+
+test "a name can have a question mark, and the help opens by F1, or by ? in the key row" {
+  keys = unreadable_answer + "dabcd\rAbena Darko\rbbbbbbbb\rKofi ?\rabcdabcd?\r"
+  lines = lines_after(Sheet.new(), keys)
+  expect lines[6] == "3 Kofi ? A B C D A B C D 8/8"
+  expect lines_after(Sheet.new(), keys + f1).has("Press Esc to go back.")
+  expect lines_after(Sheet.new(), keys + f1 + "\x1b") == lines
+  expect lines_after(Sheet.new(), keys + page_up + each("?", f1)).has("Press Esc to go back.")
 }
 
 test "a window that's too small says so, and takes no answers" {
