@@ -130,6 +130,27 @@ test "a name can have a question mark, and the help opens by F1, or by ? in the 
   expect lines_after(Sheet.new(), keys + page_up + each("?", f1)).has("Press Esc to go back.")
 }
 
+test "in a pupil's row, no character leaves the grid, and only an answer fills a cell" {
+  // This reaches the names, the ends of the rows and the spare row.
+  var app = App.new(sheet_of("AB", ["CD", "A."]))
+  app.perform(:move_by(each(0..=2) - app.cursor.row, each(-1..=2) - app.cursor.column))
+  if each(false, true) { app.perform(:ask_for_second) }
+
+  for char in List.filled_by(95, at => Char(u8(' ' + at))) + ['ɛ', '界'] {
+    var screen = Screen { app }, session = ui.Session.new((80, 24))
+    _ = render(edit session, edit screen)
+    session.send_keys("{char}")
+    expect render(edit session, edit screen).text().contains("Strongest|weakest")
+
+    if app.place() is :name(at) {
+      expect screen.app.sheet.pupils[at].name == "{char}"
+    } else if char is not 'a'..='e' | 'A'..='E' | ' ' | '-' {
+      expect screen.app.sheet == app.sheet and screen.app.cursor == app.cursor
+      expect screen.app.notice?.is_warning == true
+    }
+  }
+}
+
 test "a window that's too small says so, and takes no answers" {
   var screen = Screen { app: App.new(Sheet.new()) }
   var session = ui.Session.new(each((49, 24), (80, 19)))
