@@ -6,7 +6,6 @@
 - **Does a half-typed or absent pupil count?** Taken as no: a pupil counts once every cell of the row is typed. A question that the pupil left out is typed as a blank, and counts as wrong.
 - **Which letters are answers?** Taken as A to E. Any other letter is refused as a slip of the finger.
 - **What if a question already has a second answer, and another is offered?** Taken as refused, since replacing the first would cost pupils a mark, and the spec has no third answer.
-- **Should `?` open the help in the middle of a row?** It does. A trainee who types it for an unreadable answer without looking up loses the rest of that row to the help page. Enter closes the help, and any A to E in the next name then fills the empty cells. The alternative is to refuse `?` in an answer's cell, leaving F1.
 - **Should one pupil's slip be enough for "the weakest did better"?** It is, in a small class: 1 of 2 strongest against 3 of 3 weakest is flagged as a trap. The alternative is to ask for two, as the rule on a wrong letter does.
 - **Where should the work go if it can't be saved and the window is closed?** It's printed, so it goes with the window, after NOT SAVED has been shown. The alternative is a rescue copy outside the test's folder, which the program isn't now allowed to write.
 
@@ -18,6 +17,7 @@
 5. A key is flagged as doubtful only with enough responses.
 6. A key, a second answer or a withdrawal changes only when I change it, and only for the question that I chose.
 7. What I've typed isn't lost: a slip can be undone, and my work is saved or I'm told that it isn't.
+8. Typing `?` in a pupil's row never takes me off the grid, and never fills a cell.
 
 ## Other rules that a user would notice
 - A tie that reaches into both the top and the bottom 27% stays in the middle, unless it's the class's best or worst score. If the whole class ties, there's no strongest or weakest group.
@@ -27,6 +27,7 @@
 - If two wrong letters drew equally many pupils, the earlier one is named. Percentages are rounded to the nearest whole, with a half going up.
 - The counts for E are shown only if the key or a pupil has an E.
 - Typing stops at the end of a row until Enter is pressed, so that a skipped or doubled letter is noticed. Pasted text is refused, and cancels Ctrl-A.
+- In a pupil's row, the spare one included, `?` is an ordinary character in the name, and is refused like `x` anywhere else. The line of keys names F1 for help there, and `?` in the key row.
 - A letter after the last key adds a question, which makes every row unfinished until it's filled in.
 - A sheet reopens at its first untyped cell. Undo goes back only to the start of the session.
 - Work is saved within about half a second, and again on leaving. A failed save is shown at the top and tried again, even if the edit has since been undone. If the last one fails too, the sheet is printed and the exit code is 1, or the signal's if one stopped the program.

@@ -45,7 +45,8 @@ Type the correct letters along the top row, and press Enter. Then, for each pupi
 | Ctrl-D | Remove the pupil, or in the key row, the question |
 | Ctrl-Z, Ctrl-Y | Undo, redo |
 | Ctrl-E | Export review.txt to the test's folder |
-| ? or F1, Ctrl-Q | Help, quit |
+| F1 | Help. In the key row, ? opens it too |
+| Ctrl-Q | Quit |
 
 ## Reading it
 Under a question, `10|6` means 10 of the strongest pupils and 6 of the weakest. They're the top and bottom 27% by their marks on the *other* questions, with ties kept together, so the groups differ from one question to the next. A question gets the first of these that fits, once five pupils have full rows:
@@ -96,7 +97,7 @@ That this handler is given just the keys that were pressed is only tested.
 
 ## What's only tested
 - **The screen and the review,** by examples and on generated classes of up to 40 pupils. That includes percentages, averages and "2 up, 0 down", that warnings show on every page, and that findings fit a narrow window.
-- **The rest of typing:** that each key does give its action, how a name is spelt, and where the cursor goes.
+- **The rest of typing:** that each key does give its action, that no character opens the help from a pupil's row, how a name is spelt, and where the cursor goes.
 - **Saving:** that it happens in time and to the right file, that a failure is shown, and that a damaged file is left alone. The tests use a full or failing disk, crashes, power cuts, signals, two copies open at once, and a file that's replaced during a run.
 - **Size:** test/large.py runs 500 pupils and 60 questions through the built program.
 

@@ -15,6 +15,7 @@ with Env = FakeEnv { vars: Map(), arguments: ["quiz"] },
 const ctrl_e = "\x05"
 const ctrl_f = "\x06"
 const ctrl_q = "\x11"
+const f1 = "\x1bOP"
 
 test "Ctrl-Q saves and quits, the terminal is put back, and the next run carries on" {
   // If the key were lost, the program would rightly keep running.
@@ -99,7 +100,7 @@ test "a doubted key is still as it was after it's been opened, visited, exported
   sheet = class_of("BBBBAA", "BBBBAACD", "ACDACD")
   io.make_folders("quiz")
   storage.save("quiz", sheet)
-  Stdin.after(1s, "{ctrl_f}{ctrl_e}??")
+  Stdin.after(1s, "{ctrl_f}{ctrl_e}{f1}?")
   Stdin.after(1h, ctrl_q)
   expect main() == 0 and Stdout.out.contains("Check the key")
   expect storage.load("quiz") == sheet

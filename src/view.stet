@@ -2,7 +2,7 @@
 import extra/term_ui as ui
 import extra/tui { Event, Style }
 import ./analysis
-import ./app { Action, App, Notice, Place }
+import ./app { Action, App, Notice, Place, key_row }
 import ./grid { Layout, Scroll }
 import ./wording
 
@@ -46,7 +46,11 @@ fn too_small_page(screen: Screen) {
 
 fn grid_page(edit screen: Screen, window_width: Size) {
   title_line(screen)
-  if ui.is_pressed(:char('?')) or ui.is_pressed(:function(1)) { screen.shows_help = true }
+  if ui.is_pressed(:function(1))
+      or (question_mark_opens_help(screen.app) and ui.is_pressed(:char('?'))) {
+    screen.shows_help = true
+  }
+
   ui.with_size((width, height) => {
     layout = Layout.new(screen.app, screen.scroll, width, height)
     screen.scroll = layout.scroll
@@ -57,6 +61,9 @@ fn grid_page(edit screen: Screen, window_width: Size) {
   ui.column(height: :fixed(if window_width < 80 { 3 } else { 2 }), () => finding_lines(screen.app))
   ui.column(height: :fixed(2), () => status_lines(screen.app, window_width))
 }
+
+// In a pupil's row, a trainee types it for what she can't read, without looking at the screen.
+fn question_mark_opens_help(app: App) -> Bool { app.cursor.row == key_row }
 
 fn help_page(edit screen: Screen) {
   title_line(screen)
@@ -160,8 +167,9 @@ fn status_lines(app: App, width: Size) {
     ui.label(hint(app.place()))
   }
 
+  help_key = if question_mark_opens_help(app) { "?" } else { "F1" }
   ui.label(
-    "? help  ^Q quit  ^A accept 2nd  ^W withdraw  ^E export  ^Z undo  (^ is Ctrl)",
+    "{help_key} help  ^Q quit  ^A accept 2nd  ^W withdraw  ^E export  ^Z undo  (^ is Ctrl)",
     style: Style { dim: true },
   )
 }

@@ -151,6 +151,20 @@ test "in a pupil's row, no character leaves the grid, and only an answer fills a
   }
 }
 
+test "wherever the cursor is, the line of keys names a key that opens the help, and so does F1" {
+  keys = "ab\r\rc{home}"
+    + up.repeat(each(0..=1))
+    + "\x1b[B".repeat(each(0..=1))
+    + "\x1b[C".repeat(each(0..=3))
+  named = lines_after(Sheet.new(), keys)[23].cut_text(" help").0
+  expect lines_after(Sheet.new(), keys + named.replace("F1", f1)).has("Press Esc to go back.")
+
+  // Terminals differ in what they send for F1.
+  for sent in [f1, "\x1b[11~", "\x1b[[A"] {
+    expect lines_after(Sheet.new(), keys + sent).has("Press Esc to go back.")
+  }
+}
+
 test "a window that's too small says so, and takes no answers" {
   var screen = Screen { app: App.new(Sheet.new()) }
   var session = ui.Session.new(each((49, 24), (80, 19)))
@@ -204,7 +218,7 @@ test "in any window that has the grid, the finding and the notice are shown in f
   }
 }
 
-type PageKey = Int where 0 <= it < 5
+type PageKey = Int where 0 <= it < 6
 
 test "on every page, and in a small window, a failed save and the last warning are both shown" (
   keys: List<PageKey>,
@@ -214,7 +228,7 @@ test "on every page, and in a small window, a failed save and the last warning a
   var screen = Screen { app: App.new(sheet_of("AB", ["A."])), save_problem: "the disk is full" }
   var session = ui.Session.new((80, 24))
   _ = render(edit session, edit screen)
-  session.send_keys(keys.map(key => ["?", ctrl_a, "\r", up, "a"][key]).join(""))
+  session.send_keys(keys.map(key => ["?", f1, ctrl_a, "\r", up, "a"][key]).join(""))
   session.send_event(:paste("abc"))
   text = render(edit session, edit screen).text()
   expect screen.shows_help or text.contains("Pasted text isn't read")
