@@ -61,6 +61,27 @@ test "a question misleads if the weakest do clearly better than the strongest" {
   expect verdict("AAAAAAAAABC", "AAABCD", "AAAAAAAAAAB") == :sound
 }
 
+// For the first question: how many of the strongest were right and of how many, then the weakest.
+fn right_by_group(sheet: Sheet) -> [Size; 4] {
+  Item { strongest, weakest, .. } = examine(sheet, 0)
+  [strongest.right, strongest.size, weakest.right, weakest.size]
+}
+
+test "one strong pupil's miss doesn't make a question misleading, though it may still be hard" {
+  sheet = sheet_of("AAAA", ["AAAA", "BAAA", "AAAB", "CAAB", "AABB", "AABB", "ABBB"])
+  expect right_by_group(sheet) == [1, 2, 3, 3] and examine(sheet, 0).verdict == :sound
+
+  hard = class_of("B", "-------", "A")
+  expect right_by_group(hard) == [0, 1, 1, 1] and examine(hard, 0).verdict == :very_hard
+}
+
+test "a strong pupil's blank is a miss, and an accepted second answer isn't" {
+  var sheet = sheet_of("AAAA", ["BAAA", "-AAA", "AAAB", "AAAB", "AABB", "AABB", "ABBB"])
+  expect right_by_group(sheet) == [0, 2, 3, 3] and examine(sheet, 0).verdict == :favors_weakest
+  _ = sheet.apply(:set_question(0, Question { key: :a, second: :b }))
+  expect right_by_group(sheet) == [1, 2, 3, 3] and examine(sheet, 0).verdict == :sound
+}
+
 test "a question that few got right, with no popular wrong letter, is only hard" {
   expect verdict("AB-", "BC--", "---") == :very_hard
 }

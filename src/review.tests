@@ -70,6 +70,16 @@ test "a class that's too small to judge isn't told that there's nothing to look 
     == ["Not judged yet: that takes 5 pupils with full rows."]
 }
 
+test "a question that just one strong pupil missed isn't among those to look at" {
+  review = write("quiz", sheet_of("AAAA", ["AAAA", "BAAA", "AAAB", "CAAB", "AABB", "AABB", "ABBB"]))
+  expect not section(review, "Questions to look at").any(line => line.starts_with("Q1 "))
+  expect section(review, "Q1, key A")
+    .join(" ")
+    .contains(
+      "Nothing stands out: 5 of 7 got it right, with 1 of the 2 strongest and 3 of the 3 weakest."
+    )
+}
+
 test "any sheet has a review, even an empty one" (sheet: Sheet) {
   expect write("quiz", sheet).contains("\nMarks\n")
   expect write("quiz", Sheet.new()).contains("Rulings\n-------\nNone.\n")
