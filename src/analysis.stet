@@ -160,6 +160,13 @@ pub fn examine(sheet: Sheet, column: Size) -> Item {
     result.verdict is not :doubtful_key(_)
   }
 
+  // One strong pupil's miss is never enough for "the weakest did better".
+  claim if result.verdict is :favors_weakest {
+    members(:strongest, sheet, column)
+        .count(pupil => not is_right(sheet.questions[column], answer_to(column, pupil)))
+      >= 2
+  }
+
   question = sheet.questions[column]
   pupils = counted_pupils(sheet)
   groups = ranking.groups_for(column, sheet.questions, pupils)
