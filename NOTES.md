@@ -6,7 +6,6 @@
 - **Does a half-typed or absent pupil count?** Taken as no: a pupil counts once every cell of the row is typed. A question that the pupil left out is typed as a blank, and counts as wrong.
 - **Which letters are answers?** Taken as A to E. Any other letter is refused as a slip of the finger.
 - **What if a question already has a second answer, and another is offered?** Taken as refused, since replacing the first would cost pupils a mark, and the spec has no third answer.
-- **Should one pupil's slip be enough for "the weakest did better"?** It is, in a small class: 1 of 2 strongest against 3 of 3 weakest is flagged as a trap. The alternative is to ask for two, as the rule on a wrong letter does.
 - **Where should the work go if it can't be saved and the window is closed?** It's printed, so it goes with the window, after NOT SAVED has been shown. The alternative is a rescue copy outside the test's folder, which the program isn't now allowed to write.
 
 ## Rules that must always hold
@@ -18,6 +17,7 @@
 6. A key, a second answer or a withdrawal changes only when I change it, and only for the question that I chose.
 7. What I've typed isn't lost: a slip can be undone, and my work is saved or I'm told that it isn't.
 8. Typing `?` in a pupil's row never takes me off the grid, and never fills a cell.
+9. One strong pupil's miss is never enough for "the weakest did better".
 
 ## Other rules that a user would notice
 - A tie that reaches into both the top and the bottom 27% stays in the middle, unless it's the class's best or worst score. If the whole class ties, there's no strongest or weakest group.

@@ -56,7 +56,7 @@ Under a question, `10|6` means 10 of the strongest pupils and 6 of the weakest. 
 | out | It's withdrawn |
 | KEY? | More than half of the strongest chose the same wrong letter. This needs 20 pupils who chose a letter, and five in the strongest group |
 | easy | At least 90% got it right |
-| trap | It misleads. One wrong letter drew a third of the strongest (two at least), or drew a quarter of the class and more than got it right. Or the weakest did better than the strongest by ten percentage points |
+| trap | It misleads. One wrong letter drew a third of the strongest (two at least), or drew a quarter of the class and more than got it right. Or the weakest did better than the strongest by ten percentage points, and at least two of the strongest missed it. A blank is a miss, and an accepted second answer isn't |
 | hard | Under 25% got it right |
 | ok | None of those |
 
@@ -74,6 +74,7 @@ The proofs stop at the function that gives a mark. That the screen and the revie
 - A question's counts for the class are of just the full rows, and its counts for the strongest and weakest are of just those groups of that ranking.
 - A key is doubted exactly when the question counts, 20 pupils with full rows chose a letter, and more than half of at least five strongest chose the same wrong one. So it's never doubted if half of the strongest got it right.
 - Each question's verdict is the first in the table above that fits its counts, and the flagged questions are just those with KEY?, easy, trap or hard.
+- "The weakest did better" is never the verdict unless at least two of the strongest gave neither the key nor the second answer.
 
 The proofs stop at the counts and the verdict. Putting them into words, and under the right question, is only tested.
 

@@ -100,13 +100,16 @@ fn judge(question: Question, everyone: Tally, strongest: Tally, weakest: Tally) 
 
   if everyone.right * 10 >= everyone.size * 9 { return :too_easy }
 
-  // One pupil's slip says nothing about the question, however small the group is.
+  // One pupil's slip says nothing about the question, however small the group is. So this takes two
+  // of the strongest, and so does :favors_weakest.
   if drawn > 1 and drawn * 3 >= strongest.size { return :misleads_strongest(rival) }
 
   lure = everyone.commonest_wrong(question)
   lured = everyone.count(lure)
   if lured > everyone.right and lured * 4 >= everyone.size { return :misleads_class(lure) }
-  if weakest_did_better(strongest, weakest) { return :favors_weakest }
+
+  missed = strongest.size - strongest.right
+  if missed > 1 and weakest_did_better(strongest, weakest) { return :favors_weakest }
   if everyone.right * 4 < everyone.size { return :very_hard }
   :sound
 }

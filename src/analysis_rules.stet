@@ -70,8 +70,8 @@ spec fn is_due(
     return verdict is :misleads_class(lure) and is_commonest_wrong(lure, question, everyone)
   }
 
-  // The weakest's share is at least the strongest's share plus a tenth.
-  if strongest.size > 0
+  // Two of the strongest missed it, and the weakest's share is at least theirs plus a tenth.
+  if strongest.right + 2 <= strongest.size
       and weakest.size > 0
       and 10 * weakest.right * strongest.size
         >= (10 * strongest.right + strongest.size) * weakest.size {

@@ -13,9 +13,9 @@ withdrawals. Under a question, 9|2 means 9 of the strongest and 2 of the
 weakest: the top and bottom 27% on the other questions. Ties stay together.
 
 KEY?  Most of the strongest chose the same other letter. Needs 20 responses.
-trap  Misleading: a wrong letter drew many pupils, or the weakest did better.
+trap  Misleading: a wrong letter drew many pupils, or the weakest did better
+      and at least two of the strongest missed it.
 easy  Nine in ten got it right.
 hard  Fewer than one in four got it right.
 out   Withdrawn.
-
 A flag is a reason to reread the question. Nothing is changed for you.
