@@ -180,18 +180,34 @@ test "a window that's too small still says that the work isn't saved" {
   expect render(edit session, edit screen).text().contains("NOT SAVED")
 }
 
-// All that the screen says, on one line.
-fn words_after(take sheet: Sheet, keys: Str, size: (Int, Int)) -> Text {
+fn text_after(take sheet: Sheet, keys: Str, size: (Int, Int)) -> Text {
   var screen = Screen { app: App.new(sheet) }, session = ui.Session.new(size)
   _ = render(edit session, edit screen)
   session.send_keys(keys, uses_alt: false)
-  squeezed(render(edit session, edit screen).text())
+  render(edit session, edit screen).text()
+}
+
+// All that the screen says, on one line.
+fn words_after(take sheet: Sheet, keys: Str, size: (Int, Int)) -> Text {
+  squeezed(text_after(sheet, keys, size))
 }
 
 test "the smallest window still says that a key wasn't checked, and how to change a second answer" {
   sheet = class_of("AAA", "AABC", "ABD")
   expect words_after(sheet, "\r", (50, 20)).contains("Too few responses to check the key.")
   expect words_after(sheet, "\r{ctrl_a}b{ctrl_a}c", (50, 20)).contains("Ctrl-A, then Backspace.")
+}
+
+test "the smallest window has the whole hint, and whole entries in the line of keys" {
+  expect words_after(Sheet.new(), "abcd\r", (50, 20))
+    .contains("Type the pupil's name, if you like, then press Enter.")
+  expect text_after(Sheet.new(), "abcd\r", (50, 20)).lines()[19].trim()
+    == "F1 help  ^Q quit  ^A accept 2nd  (^ is Ctrl)"
+}
+
+test "in the smallest window's help, Ctrl-A has a line to itself with what it does" {
+  lines = text_after(Sheet.new(), "abcd\r{f1}", (50, 20)).lines()
+  expect lines.any(line => squeezed(line) == "Ctrl-A accept a second answer")
 }
 
 type RulingKey = Int where 0 <= it < 8
