@@ -210,6 +210,71 @@ test "in the smallest window's help, Ctrl-A has a line to itself with what it do
   expect lines.any(line => squeezed(line) == "Ctrl-A accept a second answer")
 }
 
+test "in any window that has the grid, the hint is whole, and the line of keys has help and quit" {
+  // With an E, the counts take the most rows.
+  var screen = Screen { app: App.new(class_of("AAA", "AABC", each("ABD", "ABE"))) }
+  (width, height) = (each(min_width..=82), each(min_height..=min_height + 2))
+  var session = ui.Session.new((width, height))
+  _ = render(edit session, edit screen)
+
+  // These go to each kind of place, and then give the longest prompt and a long notice.
+  for keys in ["", "\r", "\x1b[F", page_up.repeat(11), home, "{ctrl_a}b{ctrl_a}", "c"] {
+    session.send_keys(keys)
+    frame = render(edit session, edit screen)
+    lines = frame.text().lines()
+    message = if screen.app.asking_for_second is not none {
+      "Q1 has the second answer B. Backspace drops it, and Esc keeps it."
+    } else {
+      screen.app.notice?.text else "{hint(screen.app.place())}"
+    }
+
+    expect squeezed(frame.text()).contains(message)
+
+    entries = lines[height - 1].trim().split_text("  ").list()
+    expect entries[0] is "F1 help" | "? help" and entries[1] == "^Q quit"
+    known = ["^A accept 2nd", "^W withdraw", "^E export", "^Z undo", "(^ is Ctrl)"]
+    expect entries[2..].all(entry => known.has(entry))
+    if width >= 80 { expect entries[2..] == known }
+
+    // The room for those doesn't cost the grid its cursor or its verdicts.
+    expect lines.any(line => line.starts_with("Checkup  "))
+    expect frame.runs()[..height - 3].any(row => row.any(run => run.style.reverse))
+  }
+}
+
+test "in any window that has the help, each key is beside what it does, and nothing is cut" {
+  var screen = Screen { app: App.new(Sheet.new()), shows_help: true }
+  var session = ui.Session.new((each(min_width..=100), min_height))
+  var pages = List<Text>()
+  for _ in 0..20 {
+    pages.push(render(edit session, edit screen).text())
+    session.send_keys("\x1b[B")
+  }
+
+  lines = pages.join("\n").lines().map(line => squeezed(line))
+  for entry in [
+    "A to E an answer",
+    "Space or - left blank, or spoilt",
+    "Enter on to the next pupil",
+    "Backspace take back a letter",
+    "Delete empty a cell",
+    "Arrows, Home, End move about",
+    "Page Up, Page Down move by a page",
+    "Ctrl-A accept a second answer",
+    "Ctrl-W withdraw or restore a question",
+    "Ctrl-F go to the next flagged question",
+    "Ctrl-E export review.txt",
+    "Ctrl-D remove a row, or a key's question",
+    "Ctrl-Z undo, and Ctrl-Y to redo",
+    "Ctrl-Q quit",
+  ] {
+    expect lines.any(line => line.contains(entry))
+  }
+
+  expect not lines.any(line => line.contains("…"))
+  expect lines.any(line => line.contains("for you."))
+}
+
 type RulingKey = Int where 0 <= it < 8
 
 test "in any window that has the grid, the finding and the notice are shown in full" (
