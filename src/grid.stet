@@ -10,8 +10,8 @@ import ./wording
 // The question numbers, the key and a line.
 const header_height = 3
 
-// A line, the number right, the groups' sizes and the verdict. Each listed answer adds a row.
-const footer_height = 4
+// The number right, the groups' sizes and the verdict. Each listed answer adds a row.
+const footer_height = 3
 
 const plain = Style {}
 const faint = Style { dim: true }
@@ -29,6 +29,7 @@ pub data Layout {
   end_row: Int,
   end_column: Int,
   visible_rows: Int,
+  has_line_above_footer: Bool,
   number_width: Int,
   left_width: Int,
   cell_width: Int,
@@ -43,8 +44,11 @@ pub fn Layout.new(app: App, scroll: Scroll, width: Size, height: Size) -> Layout
   left_width = (width / 4).clamp(20, 34)
   cell_width = 2 * max("{app.sheet.pupils.size}".size, 2) + 2
   mark_width = 2 * max("{app.sheet.questions.size}".size, 2) + 2
-  visible_rows =
-    max(height - header_height - footer_height - wording.listed_answers(app.sheet).size, 1)
+
+  // The line gives way to the first two pupils.
+  free_rows = height - header_height - footer_height - wording.listed_answers(app.sheet).size
+  has_line_above_footer = free_rows > 2
+  visible_rows = max(free_rows - Int(has_line_above_footer), 1)
   visible_columns = max((width - left_width - 2 * mark_width) / cell_width, 1)
 
   // The key is always in view, so going to it leaves the rows where they are.
@@ -56,6 +60,7 @@ pub fn Layout.new(app: App, scroll: Scroll, width: Size, height: Size) -> Layout
     end_row: min(row + visible_rows, row_count),
     end_column: min(column + visible_columns, column_count),
     visible_rows,
+    has_line_above_footer,
     number_width,
     left_width,
     cell_width,
@@ -91,7 +96,9 @@ pub fn draw(edit frame: Frame, app: App, layout: Layout) {
     draw_row(edit frame, app, layout, row, header_height + row - layout.scroll.row)
   }
 
-  draw_footer(edit frame, app, layout, header_height + layout.visible_rows)
+  y = header_height + layout.visible_rows
+  if layout.has_line_above_footer { frame.put(0, y, "─".repeat(frame.columns), faint) }
+  draw_footer(edit frame, app, layout, y + Int(layout.has_line_above_footer))
 }
 
 fn draw_header(edit frame: Frame, app: App, layout: Layout) {
@@ -208,17 +215,11 @@ fn draw_marks(edit frame: Frame, questions: [Question], pupil: Pupil, layout: La
 
 fn draw_footer(edit frame: Frame, app: App, layout: Layout, top: Int) {
   answers = wording.listed_answers(app.sheet)
-  verdict_y = top + 3 + answers.size
-  frame.put(0, top, "─".repeat(frame.columns), faint)
-  frame.put(
-    0,
-    top + 1,
-    "Right, out of {app.sheet.pupils.count(pupil => pupil.is_finished())}",
-    heading,
-  )
-  frame.put(0, top + 2, "Strongest|weakest", plain)
+  verdict_y = top + 2 + answers.size
+  frame.put(0, top, "Right, out of {app.sheet.pupils.count(pupil => pupil.is_finished())}", heading)
+  frame.put(0, top + 1, "Strongest|weakest", plain)
   for line, answer in answers {
-    frame.put(2, top + 3 + line, wording.answer_label(answer), plain)
+    frame.put(2, top + 2 + line, wording.answer_label(answer), plain)
   }
 
   frame.put(0, verdict_y, "Checkup", heading)
@@ -226,8 +227,8 @@ fn draw_footer(edit frame: Frame, app: App, layout: Layout, top: Int) {
   for column in layout.scroll.column..min(layout.end_column, app.sheet.questions.size) {
     question = app.sheet.questions[column]
     Item { everyone, strongest, weakest, verdict } = analysis.examine(app.sheet, Size(column))
-    layout.put_cell(edit frame, column, top + 1, "{everyone.right}", heading)
-    layout.put_pair(edit frame, column, top + 2, strongest.size, weakest.size, plain)
+    layout.put_cell(edit frame, column, top, "{everyone.right}", heading)
+    layout.put_pair(edit frame, column, top + 1, strongest.size, weakest.size, plain)
     for line, answer in answers {
       pair = (strongest.count(answer), weakest.count(answer))
       style = if question.accepts(answer) {
@@ -238,7 +239,7 @@ fn draw_footer(edit frame: Frame, app: App, layout: Layout, top: Int) {
         Style { dim: pair == (0, 0) }
       }
 
-      layout.put_pair(edit frame, column, top + 3 + line, pair.0, pair.1, style)
+      layout.put_pair(edit frame, column, top + 2 + line, pair.0, pair.1, style)
     }
 
     layout.put_cell(edit frame, column, verdict_y, wording.tag(verdict), verdict_style(verdict))

@@ -20,6 +20,9 @@ const help: Str = embed "help.txt"
 const min_width = 50
 const min_height = 20
 
+// In a narrower window than this, the words take more rows.
+const usual_width = 80
+
 // This runs several times for each key, so the sheet is changed only inside a handler.
 pub fn show(edit screen: Screen) {
   if ui.is_pressed(:char('q'), mods: :ctrl) { ui.quit() }
@@ -58,8 +61,11 @@ fn grid_page(edit screen: Screen, window_width: Size) {
     ui.on_event(event => handle(edit screen.app, event, layout.visible_rows))
   })
 
-  ui.column(height: :fixed(if window_width < 80 { 3 } else { 2 }), () => finding_lines(screen.app))
-  ui.column(height: :fixed(2), () => status_lines(screen.app, window_width))
+  ui.column(
+    height: :fixed(if window_width < usual_width { 3 } else { 2 }),
+    () => finding_lines(screen.app),
+  )
+  status_lines(screen.app, window_width)
 }
 
 // In a pupil's row, a trainee types it for what she can't read, without looking at the screen.
@@ -149,8 +155,16 @@ fn finding_lines(app: App) {
   ui.text("Q{column + 1} {wording.finding(item)}", style: grid.verdict_style(item.verdict))
 }
 
-// A message that needs two rows takes the row of keys too.
+// A narrow window always keeps two rows for the message, so that the grid doesn't jump about.
 fn status_lines(app: App, width: Size) {
+  (text, style) = message(app)
+  rows = if width < usual_width or tui.display_width(text) > width { 2 } else { 1 }
+  ui.column(height: :fixed(rows), () => ui.text(text, style: style))
+  ui.label(line_of_keys(app, width), style: Style { dim: true })
+}
+
+// The open question, or else the last notice, or else a hint.
+fn message(app: App) -> (Text, Style) {
   if app.asking_for_second is some(column) {
     prompt = if app.sheet.questions[column].second is some(second) {
       "Q{column + 1} has the second answer {second.symbol}. Backspace drops it, and Esc keeps it."
@@ -158,27 +172,30 @@ fn status_lines(app: App, width: Size) {
       "Second answer for Q{column + 1}? Type its letter, or Esc to cancel."
     }
 
-    ui.text(prompt, style: Style { reverse: true })
-    if tui.display_width(prompt) > width { return }
-  } else if app.notice is some(notice) {
-    show_notice(notice)
-    if tui.display_width(notice.text) > width { return }
-  } else {
-    ui.label(hint(app.place()))
+    return (prompt, Style { reverse: true })
   }
 
-  help_key = if question_mark_opens_help(app) { "?" } else { "F1" }
-  ui.label(
-    "{help_key} help  ^Q quit  ^A accept 2nd  ^W withdraw  ^E export  ^Z undo  (^ is Ctrl)",
-    style: Style { dim: true },
-  )
+  if app.notice is some(notice) { return (notice.text, notice_style(notice)) }
+  (hint(app.place()), Style {})
 }
 
-fn show_notice(notice: Notice) {
-  ui.text(notice.text, style: Style {
-    color: if notice.is_warning { :yellow } else { :green },
-    bold: true,
-  })
+// After help and quit, it has as many whole entries as there's room for.
+fn line_of_keys(app: App, width: Size) -> Text {
+  help_key = if question_mark_opens_help(app) { "?" } else { "F1" }
+  legend = "  (^ is Ctrl)"
+  var line = "{help_key} help  ^Q quit"
+  for entry in ["  ^A accept 2nd", "  ^W withdraw", "  ^E export", "  ^Z undo"] {
+    if line.size + entry.size + legend.size > width { break }
+    line.add(entry)
+  }
+
+  line + legend
+}
+
+fn show_notice(notice: Notice) { ui.text(notice.text, style: notice_style(notice)) }
+
+fn notice_style(notice: Notice) -> Style {
+  Style { color: if notice.is_warning { :yellow } else { :green }, bold: true }
 }
 
 table hint(place: Place) -> Str {

@@ -358,7 +358,7 @@ test "whatever is pressed, the cursor is in view" (
   for key in keys {
     session.send_keys(typed[key])
     rows = render(edit session, edit screen).runs()
-    expect rows[..rows.size - 2].sum(row => row.count(run => run.style.reverse)) == 1
+    expect rows[..rows.size - 3].sum(row => row.count(run => run.style.reverse)) == 1
   }
 }
 
