@@ -35,4 +35,5 @@
 - An answers.json that can't be read is never overwritten. Nor is one that something else has changed since the program read or wrote it, unless it has no questions or pupils. Saves fail until that file is moved away.
 - Exporting replaces the folder's review.txt. With under five full rows, the review and Ctrl-F say that nothing has been judged yet.
 - The line of keys is always under the grid. In a narrow window it leaves out whole entries, but never help or quit, and a hint or a notice wraps above it. If that leaves room for under two pupils, the line above the counts gives way.
+- Under 80 columns, the help lists its keys in one column. It scrolls if it doesn't fit.
 - The grid needs a window of 50 by 20. In a smaller one, nothing can be typed, but a failed save or export is still shown.

@@ -97,7 +97,7 @@ That this handler is given just the keys that were pressed is only tested.
 - A failed autosave is recorded as a problem to show, and the sheet no longer counts as saved. However the screen closes, short of a kill or a panic outside it, a sheet that doesn't count as saved is then saved or printed.
 
 ## What's only tested
-- **The screen and the review,** by examples and on generated classes of up to 40 pupils. That includes percentages, averages and "2 up, 0 down", that warnings show on every page, and that findings fit a narrow window.
+- **The screen and the review,** by examples and on generated classes of up to 40 pupils. That includes percentages, averages and "2 up, 0 down", that warnings show on every page, and that findings, hints, the line of keys and the help fit a narrow window.
 - **The rest of typing:** that each key does give its action, that no character opens the help from a pupil's row, how a name is spelt, and where the cursor goes.
 - **Saving:** that it happens in time and to the right file, that a failure is shown, and that a damaged file is left alone. The tests use a full or failing disk, crashes, power cuts, signals, two copies open at once, and a file that's replaced during a run.
 - **Size:** test/large.py runs 500 pupils and 60 questions through the built program.

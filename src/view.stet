@@ -4,6 +4,7 @@ import extra/tui { Event, Style }
 import ./analysis
 import ./app { Action, App, Notice, Place, key_row }
 import ./grid { Layout, Scroll }
+import ./help
 import ./wording
 
 pub data Screen {
@@ -13,8 +14,6 @@ pub data Screen {
   save_problem: Text? = none,
   shows_help: Bool = false,
 }
-
-const help: Str = embed "help.txt"
 
 // The least that shows the frozen rows with a pupil and two questions between them.
 const min_width = 50
@@ -30,7 +29,7 @@ pub fn show(edit screen: Screen) {
     if width < min_width or height < min_height {
       too_small_page(screen)
     } else if screen.shows_help {
-      help_page(edit screen)
+      help_page(edit screen, width)
     } else {
       grid_page(edit screen, width)
     }
@@ -71,9 +70,9 @@ fn grid_page(edit screen: Screen, window_width: Size) {
 // In a pupil's row, a trainee types it for what she can't read, without looking at the screen.
 fn question_mark_opens_help(app: App) -> Bool { app.cursor.row == key_row }
 
-fn help_page(edit screen: Screen) {
+fn help_page(edit screen: Screen, width: Size) {
   title_line(screen)
-  ui.scroll("help", () => ui.text(help))
+  ui.scroll("help", () => help.show(is_narrow: width < usual_width))
   if screen.app.notice is some(notice) { show_notice(notice) }
   ui.label("Press Esc to go back.", style: Style { dim: true })
   if ui.is_pressed(:escape) or ui.is_pressed(:enter) or ui.is_pressed(:char('?')) {

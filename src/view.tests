@@ -272,7 +272,7 @@ test "in any window that has the help, each key is beside what it does, and noth
   }
 
   expect not lines.any(line => line.contains("…"))
-  expect lines.any(line => line.contains("for you."))
+  expect squeezed(pages[19].replace("┃", "")).contains("Nothing is changed for you.")
 }
 
 type RulingKey = Int where 0 <= it < 8

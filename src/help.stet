@@ -1,0 +1,72 @@
+// The words of the help page. They fit a window of 80 by 24, and scroll in a smaller one.
+import extra/term_ui as ui
+
+const typing_keys: List<Text> = [
+  "A to E       an answer",
+  "Space or -   left blank, or spoilt",
+  "Enter        on to the next pupil",
+  "Backspace    take back a letter",
+  "Delete       empty a cell",
+  "Arrows, Home, End   move about",
+  "Page Up, Page Down  move by a page",
+]
+
+const commands: List<Text> = [
+  "Ctrl-A  accept a second answer",
+  "Ctrl-W  withdraw or restore a question",
+  "Ctrl-F  go to the next flagged question",
+  "Ctrl-E  export review.txt",
+  "Ctrl-D  remove a row, or a key's question",
+  "Ctrl-Z  undo, and Ctrl-Y to redo",
+  "Ctrl-Q  quit",
+]
+
+const reading =
+  "Wrong answers are in lower case. \"Was\" is the mark before second answers and withdrawals. "
+    + "Under a question, 9|2 means 9 of the strongest and 2 of the weakest: "
+    + "the top and bottom 27% on the other questions. Ties stay together."
+
+const flags: List<(Text, Text)> = [
+  ("KEY?", "Most of the strongest chose the same other letter. Needs 20 responses."),
+  (
+    "trap",
+    "Misleading: a wrong letter drew many pupils, or the weakest did better and at least two of the strongest missed it.",
+  ),
+  ("easy", "Nine in ten got it right."),
+  ("hard", "Fewer than one in four got it right."),
+  ("out", "Withdrawn."),
+]
+
+pub fn show(is_narrow: Bool) {
+  ui.column(gap: 1, () => {
+    ui.text("Type the key in the top row, then each pupil's row. It's saved as you go.")
+    if is_narrow {
+      key_list(typing_keys + commands)
+    } else {
+      ui.row(gap: 3, () => {
+        key_list(typing_keys)
+        key_list(commands)
+      })
+    }
+
+    ui.text(reading)
+    flag_list()
+  })
+}
+
+fn key_list(entries: [Text]) {
+  ui.column(() => for entry in entries { ui.label(entry) })
+}
+
+fn flag_list() {
+  ui.column(() => {
+    for (tag, meaning) in flags {
+      ui.row(() => {
+        ui.label(tag, width: :fixed(6))
+        ui.text(meaning, width: :fill)
+      })
+    }
+
+    ui.text("A flag is a reason to reread the question. Nothing is changed for you.")
+  })
+}
