@@ -1,6 +1,9 @@
 // Short ways to write a sheet in a test.
+import json
 import random
 import ./sheet { Answer, Choice, Pupil, Question, Sheet, choices }
+
+const sample_file: [u8] = embed "../sample/answers.json"
 
 // Reads letters, with - for a blank and . for a cell that isn't typed.
 pub fn answers_of(letters: Str) -> List<Answer> {
@@ -32,7 +35,7 @@ pub fn class_of(strongest: Str, middle: Str, weakest: Str) -> Sheet {
 pub fn likely_class(seed: u64) -> Sheet {
   var rng = random.new(seed)
   truths = List.filled_by(1 + rng.below(12), _ => choices[rng.below(5)])
-  questions = truths.map(truth => {
+  var questions = truths.map(truth => {
     key = if rng.below(4) == 0 { choices[rng.below(5)] } else { truth }
     other = choices[rng.below(5)]
     second: Choice? = if other != key and rng.below(6) == 0 { other } else { none }
@@ -53,7 +56,17 @@ pub fn likely_class(seed: u64) -> Sheet {
     Pupil { name: "P{row + 1}", answers }
   })
 
+  for edit question in questions {
+    first = choices[rng.below(5)]
+    if first != question.key and rng.below(5) == 0 { question.corrected_from = first }
+  }
+
   Sheet.of(questions, pupils) else panic("each row has an answer to each question")
+}
+
+// The made-up class in sample/, whose Q4 is keyed D and should be A.
+pub fn sample_class() -> Sheet {
+  json.decode_saved<Sheet>(sample_file) catch _ { panic("the sample isn't a sheet") }
 }
 
 // A pupil's mark and what it's out of, worked out from the notes and not by the program.
@@ -64,7 +77,8 @@ pub fn model_mark(sheet: Sheet, pupil: Pupil, with_rulings: Bool) -> (Int, Int) 
     answer = pupil.answers[column]
     is_second = question.second is some(second) and second == answer
     out_of += 1
-    if answer == question.key or (with_rulings and is_second) { mark += 1 }
+    key = if with_rulings { question.key } else { question.corrected_from else question.key }
+    if answer == key or (with_rulings and is_second) { mark += 1 }
   }
 
   (mark, out_of)

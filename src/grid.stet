@@ -120,7 +120,7 @@ fn draw_header(edit frame: Frame, app: App, layout: Layout) {
       edit frame,
       column,
       1,
-      wording.accepted(question),
+      wording.key_cell(question),
       under_cursor(
         app,
         key_row,

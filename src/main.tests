@@ -69,6 +69,7 @@ test "a file that isn't a valid sheet is left alone" {
     `{"questions":[{"key":"a"}],"pupils":[{"answers":[]}]}`,
     `{"questions":[{"key":"blank"}],"pupils":[]}`,
     `{"questions":[{"key":"a","second":"a"}],"pupils":[]}`,
+    `{"questions":[{"key":"a","corrected_from":"a"}],"pupils":[]}`,
     `{"questions":[],"pupils":[],"comments":"from a later version"}`,
   )
   io.make_folders("quiz")

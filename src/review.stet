@@ -49,6 +49,10 @@ fn flagged(items: [Item]) -> Text {
 fn rulings(questions: [Question]) -> Text {
   var text = ""
   for column, question in questions {
+    if question.corrected_from is some(first) {
+      text.add("Q{column + 1}'s key was corrected from {first.symbol} to {question.key.symbol}.\n")
+    }
+
     if question.is_withdrawn {
       text.add("Q{column + 1} is withdrawn.\n")
     } else if question.second is some(second) {

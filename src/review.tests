@@ -57,6 +57,20 @@ test "the review has the flags, the rulings, each question's counts and the mark
     """
 }
 
+test "a correction comes ahead of any other ruling on its question" {
+  var sheet = sheet_of("ABC", [])
+  _ = sheet.apply(:set_question(0, Question { key: :b, corrected_from: :a, second: :a }))
+  _ = sheet.apply(:set_question(1, Question { key: :e, corrected_from: :b }))
+  _ = sheet.apply(:set_question(2, Question { key: :d, corrected_from: :c, is_withdrawn: true }))
+  expect section(write("quiz", sheet), "Rulings") == [
+    "Q1's key was corrected from A to B.",
+    "Q1 accepts A as well as B.",
+    "Q2's key was corrected from B to E.",
+    "Q3's key was corrected from C to D.",
+    "Q3 is withdrawn.",
+  ]
+}
+
 test "a doubtful key is listed, and the groups have a column each" {
   lines = write("quiz", class_of("BBBBAC", "BBBBAACD", "ACDACD")).lines()
   expect lines[5].starts_with("Q1 Check the key: 4 of the 6 strongest pupils chose B")

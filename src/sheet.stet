@@ -24,8 +24,15 @@ pub fn choice_of(letter: Char) -> Choice? {
   choices.first_where(choice => choice.symbol.equals_no_case_ascii("{letter}"))
 }
 
-pub data Question { key: Choice, second: Choice? = none, is_withdrawn: Bool = false }
-  where second != key, "the second answer is the same as the key"
+pub data Question {
+  key: Choice,
+  second: Choice? = none,
+  is_withdrawn: Bool = false,
+  // The first key, if it has been corrected.
+  corrected_from: Choice? = none,
+}
+  where second != key, "the second answer is the same as the key",
+    corrected_from != key, "the key was corrected from the same letter"
 
 pub data Pupil { name: Text = "", answers: List<Answer> }
 
@@ -41,6 +48,8 @@ pub fn Sheet.of(take questions: List<Question>, take pupils: List<Pupil>) -> She
   if pupils.any(pupil => pupil.answers.size != questions.size) { return none }
   Sheet { questions, pupils }
 }
+
+pub fn Question.first_key(self) -> Choice { @corrected_from else @key }
 
 pub fn Question.accepts(self, answer: Answer) -> Bool {
   answer == @key or (@second is some(second) and answer == second)
@@ -76,18 +85,23 @@ pub fn highest_mark(questions: [Question]) -> Size {
   questions.count(question => not question.is_withdrawn)
 }
 
-// The questions as they were set, with no second answers and none withdrawn.
+// The questions as they were set: under their first keys, with no second answers and none
+// withdrawn.
 pub fn before_rulings(questions: [Question]) -> List<Question> {
   claim result.size == questions.size
   claim every at, question in result {
-    question.key == questions[at].key and question.second is none and not question.is_withdrawn
+    question == Question { key: questions[at].corrected_from else questions[at].key }
   }
 
-  questions.map(question => Question { key: question.key })
+  questions.map(question => Question { key: question.first_key() })
 }
 
 pub fn Sheet.has_rulings(self) -> Bool {
-  claim result == @questions.any(question => question.second is not none or question.is_withdrawn)
+  claim result == @questions.any(
+    question => question.corrected_from is not none
+      or question.second is not none
+      or question.is_withdrawn
+  )
 
   @questions != before_rulings(@questions)
 }

@@ -1,4 +1,4 @@
-import ./examples { answers_of, questions_of, sheet_of }
+import ./examples { answers_of, questions_of, sample_class, sheet_of }
 
 test "a pupil gets a mark for each answer that matches the key" {
   expect mark(questions_of("ABCDE"), answers_of("ABCDE")) == 5
@@ -16,6 +16,16 @@ test "a withdrawn question counts for nobody, and the test is out of one less" {
   expect mark(questions, answers_of(each("AD", "BD", "CD"))) == 1
   expect highest_mark(questions) == 1
   expect before_rulings(questions) == questions_of("AD")
+}
+
+test "a corrected question is marked by its new key, and was marked by its first" {
+  questions = [Question { key: :a, corrected_from: :d }]
+  expect ["A", "D"].map(row => mark(questions, answers_of(row))) == [1, 0]
+  expect before_rulings(questions) == questions_of("D")
+}
+
+test "a test that was saved before there were corrections opens with none" {
+  expect sample_class().questions == questions_of("BBCDAADCBBDD")
 }
 
 test "a row with a blank is finished, and one with an untyped cell isn't" {

@@ -1,6 +1,6 @@
 // A Session runs the view with no terminal.
 import ./examples { class_of, likely_class, model_marks, sheet_of, squeezed }
-import ./sheet { Sheet }
+import ./sheet { Question, Sheet }
 
 const up = "\x1b[A"
 const left = "\x1b[D"
@@ -80,6 +80,17 @@ test "after a ruling, each mark is shown beside what it was" {
     == "Q1 has the second answer C. Backspace drops it, and Esc keeps it."
   withdrawn = lines_after(sheet, "\r{ctrl_w}")
   expect withdrawn[4..6] == ["1 A B 1/1 2/2", "2 c B 1/1 1/2"] and withdrawn[19] == "Checkup out"
+}
+
+test "the widest keys stand apart in the smallest window, wherever the cursor is" {
+  var sheet = sheet_of("AAA", ["ADB"])
+  for column in 0..3 {
+    _ = sheet.apply(:set_question(column, Question { key: :a, corrected_from: :d, second: :b }))
+  }
+
+  lines = text_after(sheet, page_up.repeat(2) + "\x1b[C".repeat(each(0..3)), (50, 20)).lines()
+  expect squeezed(lines[2]) == "Key D>A+B D>A+B D>A+B Mark Was"
+  expect squeezed(lines[4]) == "1 A d B 2/3 1/3"
 }
 
 test "Ctrl-D removes a row, Ctrl-Z undoes that, and Ctrl-Y does it again" {

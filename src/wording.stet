@@ -101,6 +101,12 @@ pub fn accepted(question: Question) -> Text {
   }
 }
 
+// What's accepted, after the first key if that was corrected, as in "D>A" or "D>A+B".
+pub fn key_cell(question: Question) -> Text {
+  first = question.corrected_from else return accepted(question)
+  "{first.symbol}>{accepted(question)}"
+}
+
 // Such as "14/19".
 pub fn mark_out_of(questions: [Question], answers: [Answer]) -> Text {
   "{mark(questions, answers)}/{highest_mark(questions)}"
