@@ -40,6 +40,7 @@ Type the correct letters along the top row, and press Enter. Then, for each pupi
 | Arrows, Home, End, Page Up, Page Down | Move |
 | Backspace, Delete | Take back the last letter, empty this cell |
 | Ctrl-F | Go to the next flagged question |
+| Ctrl-K, then a letter | Correct the key, on the record. The key row then shows `D>A`. A letter typed in the key row only mends a slip, and is refused on a corrected question |
 | Ctrl-A, then a letter | Accept a second answer. Backspace in place of the letter drops it, which you must do before accepting another |
 | Ctrl-W | Withdraw the question, or restore it |
 | Ctrl-D | Remove the pupil, or in the key row, the question |

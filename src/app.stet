@@ -6,7 +6,7 @@ import unicode
 import ./analysis
 import ./sheet {
   Answer, Change, Choice, Pupil, Question, Sheet, choice_of, leads_to, leads_to_one_sheet,
-  marks_earned,
+  marks_as_set, marks_earned,
 }
 import ./wording
 
@@ -14,6 +14,7 @@ pub const key_row = -1
 pub const name_column = -1
 
 const not_in_question = "Move to a question's column first."
+const key_is_corrected = "Not changed. Use Ctrl-K, since this key has been corrected."
 
 // Rows and columns count pupils and questions from 0. There's a spare row below the last pupil, for
 // the next one, and a spare column after the last question.
@@ -37,11 +38,17 @@ pub type Action =
   | go_to_end
   | go_to_next_flag
   | ask_for_second
+  | ask_for_correction
   | withdraw_or_restore
   | remove
   | undo
   | redo
   | cancel
+
+// What the next letter will be, and for which question.
+pub data Prompt { wanted: Wanted, column: Size }
+
+pub type Wanted = second_answer | correct_key
 
 // A message about the last action.
 pub data Notice { text: Text, is_warning: Bool = false }
@@ -54,8 +61,7 @@ pub type App {
   pub readonly sheet: Sheet,
   pub readonly cursor: Cursor,
   pub readonly notice: Notice? = none,
-  // The question whose second answer the next letter will be.
-  pub readonly asking_for_second: Size? = none,
+  pub readonly prompt: Prompt? = none,
   undos: List<Step> = [],
   redos: List<Step> = [],
 }
@@ -66,7 +72,7 @@ pub type App {
 
 // Starts where the typing left off.
 pub fn App.new(take sheet: Sheet) -> App {
-  claim result.sheet == old sheet and result.asking_for_second is none
+  claim result.sheet == old sheet and result.prompt is none
 
   if sheet.questions.is_empty() {
     return App { sheet, cursor: Cursor { row: key_row, column: 0 } }
@@ -93,21 +99,27 @@ pub fn App.question_at_cursor(self) -> Size? {
 }
 
 pub fn App.perform(edit self, action: Action) {
-  // The key changes only by an edit in the key row, or by undo or redo.
+  // The key changes only by an edit in the key row, by a letter after Ctrl-K, or by undo or redo.
   claim has_same_key(old @sheet, @sheet)
     or action is :undo | :redo
+    or (old @prompt?.wanted == :correct_key and letter_typed(action) is not none)
     or (old @cursor.row == key_row
-      and old @asking_for_second is none
+      and old @prompt is none
       and action is :type_char(_) | :backspace | :remove)
 
-  // Each key, second answer and withdrawal is just as it was, but for the one that was asked for.
-  claim if old @asking_for_second is not none or action is not :undo | :redo {
+  // Each key, correction, second answer and withdrawal is just as it was, but for the one that was
+  // asked for.
+  claim if old @prompt is not none or action is not :undo | :redo {
     @sheet.questions == questions_after(old self, action)
   }
 
-  // A letter is taken as a second answer only straight after asking, in that question's column.
-  claim if @asking_for_second is some(column) {
-    action is :ask_for_second and column == old @cursor.column
+  // A letter is taken as a ruling only straight after asking for that one, in its question's
+  // column.
+  claim if @prompt is some(prompt) {
+    prompt.column == old @cursor.column and match prompt.wanted {
+      :second_answer => action is :ask_for_second
+      :correct_key => action is :ask_for_correction
+    }
   }
 
   // Looking around changes nothing, whatever has been flagged.
@@ -121,7 +133,7 @@ pub fn App.perform(edit self, action: Action) {
   }
 
   // A letter typed in a pupil's cell goes into that cell, and changes nothing else.
-  claim if old @asking_for_second is none
+  claim if old @prompt is none
       and 0 <= old @cursor.row < old @sheet.pupils.size
       and 0 <= old @cursor.column < old @sheet.questions.size
       and letter_typed(action) is some(letter) {
@@ -133,28 +145,36 @@ pub fn App.perform(edit self, action: Action) {
   }
 
   // In a pupil's row, an action changes only the cell or name that it's for, or removes the row.
-  claim if old @asking_for_second is none and old @cursor.row >= 0 and action is not :undo | :redo {
+  claim if old @prompt is none and old @cursor.row >= 0 and action is not :undo | :redo {
     has_pupils_after(old self, action, @sheet.pupils)
   }
 
   // Every edit can be undone. Undo and redo each give the latest sheet that they hold, and no
   // other.
-  claim if old @asking_for_second is none and action is :undo {
+  claim if old @prompt is none and action is :undo {
     has_stepped(old @sheet, @sheet, old @undos, @undos, old @redos, @redos)
-  } else if old @asking_for_second is none and action is :redo {
+  } else if old @prompt is none and action is :redo {
     has_stepped(old @sheet, @sheet, old @redos, @redos, old @undos, @undos)
   } else {
     (@sheet == old @sheet and @undos == old @undos and @redos == old @redos)
       or (has_added(old @sheet, old @undos, @undos) and @redos.is_empty())
   }
 
-  // A ruling never alters what the pupils answered.
-  claim if action is :ask_for_second | :withdraw_or_restore or old @asking_for_second is not none {
-    @sheet.pupils == old @sheet.pupils
+  // A ruling never alters what the pupils answered, or moves the cursor.
+  claim if is_ruling(old self, action) {
+    @sheet.pupils == old @sheet.pupils and @cursor == old @cursor
+  }
+
+  // No ruling ever changes a pupil's "Was", or what that's out of.
+  claim if is_ruling(old self, action) {
+    @sheet.questions.size == old @sheet.questions.size and every pupil in @sheet.pupils {
+      marks_as_set(@sheet.questions, pupil.answers)
+        == marks_as_set(old @sheet.questions, pupil.answers)
+    }
   }
 
   // Whatever letter is offered as a second answer, to whatever question, nobody loses a mark.
-  claim if old @asking_for_second is not none and action is :type_char(_) {
+  claim if old @prompt?.wanted == :second_answer and action is :type_char(_) {
     every pupil in @sheet.pupils {
       marks_earned(@sheet.questions, pupil.answers)
         >= marks_earned(old @sheet.questions, pupil.answers)
@@ -162,7 +182,12 @@ pub fn App.perform(edit self, action: Action) {
   }
 
   @notice = none
-  if @asking_for_second.take() is some(column) { return @answer_for_second(column, action) }
+  if @prompt.take() is some(prompt) {
+    return match prompt.wanted {
+      :second_answer => @answer_for_second(prompt.column, action)
+      :correct_key => @answer_for_correction(prompt.column, action)
+    }
+  }
 
   match action {
     :type_char(char) => @type_char(char)
@@ -173,7 +198,8 @@ pub fn App.perform(edit self, action: Action) {
     :go_to_start => @move_to(@cursor.row, name_column)
     :go_to_end => @move_to(@cursor.row, @sheet.questions.size)
     :go_to_next_flag => @go_to_next_flag()
-    :ask_for_second => @asking_for_second = @question_at_cursor() else return @warn(not_in_question)
+    :ask_for_second => @ask_for(:second_answer)
+    :ask_for_correction => @ask_for(:correct_key)
     :withdraw_or_restore => @withdraw_or_restore()
     :remove => @remove()
     :undo => @undo()
@@ -265,6 +291,7 @@ fn App.type_char(edit self, char: Char) {
   match @place() {
     :name(row) => if not char.is_unsafe_to_print() { @rename(row, "{@name_at(row)}{char}") }
     :key(column) => {
+      if @sheet.questions[column].is_corrected() { return @warn(key_is_corrected) }
       key = choice_of(char) else return @warn("A key is a letter from A to E.")
       @set_key(column, key)
       @move_by(0, 1)
@@ -357,6 +384,7 @@ fn App.clear(edit self) {
   match @place() {
     :name(row) => @rename(row, "")
     :answer(row, column) => @set_answer(row, column, :untyped)
+    :key(column) if @sheet.questions[column].is_corrected() => @warn(key_is_corrected)
     :key(_) => @warn("A question needs a key. To change it, type another letter.")
     :new_question | :end_of_row => {}
   }
@@ -369,6 +397,7 @@ fn App.set_question(edit self, column: Size, question: Question, what_happens: S
   @inform("Q{column + 1} {what_happens}. {wording.effect_on_marks(was, @sheet)}")
 }
 
+// Mends a typing slip, and leaves no record.
 fn App.set_key(edit self, column: Size, key: Choice) {
   question = @sheet.questions[column]
   if key == question.key { return }
@@ -377,6 +406,26 @@ fn App.set_key(edit self, column: Size, key: Choice) {
     column,
     Question { ..question, key, second },
     "key changed from {question.key.symbol} to {key.symbol}",
+  )
+}
+
+fn App.ask_for(edit self, wanted: Wanted) {
+  column = @question_at_cursor() else return @warn(not_in_question)
+  @prompt = Prompt { wanted, column }
+}
+
+fn App.answer_for_correction(edit self, column: Size, action: Action) {
+  :type_char(char) = action else return @inform("Nothing was changed.")
+  key = choice_of(char) else return @warn("A key is a letter from A to E. Nothing was changed.")
+  question = @sheet.questions[column]
+  if key == question.key { return @warn("Q{column + 1}'s key is already {key.symbol}.") }
+
+  second = if question.second == key { none } else { question.second }
+  corrected_from: Choice? = if question.first_key() == key { none } else { question.first_key() }
+  @set_question(
+    column,
+    Question { ..question, key, second, corrected_from },
+    "key corrected from {question.key.symbol} to {key.symbol}",
   )
 }
 

@@ -1,4 +1,4 @@
-import ./examples { class_of, sheet_of }
+import ./examples { class_of, likely_class, model_mark, sheet_of }
 
 // A new line stands for Enter, and < for Backspace.
 fn App.type_text(edit self, text: Str) {
@@ -118,7 +118,7 @@ test "any other reply about a second answer changes nothing" {
   var app = class_at_first_question()
   app.accept(each("a", "x", "\n", "<", " "))
   expect app.sheet == class_at_first_question().sheet
-  expect app.asking_for_second is none and app.notice is not none
+  expect app.prompt is none and app.notice is not none
 }
 
 test "a question can be withdrawn and brought back" {
@@ -139,8 +139,8 @@ test "the only question can be withdrawn" {
 
 test "a ruling needs the cursor to be in a question" {
   var app = after_typing(each("ab", "ab\n"))
-  app.perform(each(:ask_for_second, :withdraw_or_restore))
-  expect app.notice_text() == not_in_question and app.asking_for_second is none
+  app.perform(each(:ask_for_second, :ask_for_correction, :withdraw_or_restore))
+  expect app.notice_text() == not_in_question and app.prompt is none
 }
 
 test "a new key keeps the question's rulings, unless it's the second answer" {
@@ -153,6 +153,88 @@ test "a new key keeps the question's rulings, unless it's the second answer" {
     == "Q1 key changed from A to D. Marks: 1 up, 1 down. Average: 75% to 75%."
   app.type_text("<c")
   expect app.sheet.questions[0] == Question { key: :c }
+}
+
+fn App.correct(edit self, reply: Str) {
+  @perform(:ask_for_correction)
+  @type_text(reply)
+}
+
+test "a key can be corrected from any row, and the answers and the cursor stay" {
+  var app = class_at_first_question()
+  app.move_to(each(key_row, 0, 4), 0)
+  start = copy app
+  app.correct(each("c", "C"))
+  expect app.sheet.questions[0] == Question { key: :c, corrected_from: :a }
+  expect app.sheet.pupils == start.sheet.pupils and app.cursor == start.cursor
+  expect app.notice_text()
+    == "Q1 key corrected from A to C. Marks: 2 up, 1 down. Average: 50% to 63%."
+  app.perform(:undo)
+  expect app.sheet == start.sheet
+}
+
+test "a question remembers its first key until it's corrected back to that" {
+  var app = class_at_first_question()
+  app.correct("c")
+  app.correct("d")
+  expect app.sheet.questions[0] == Question { key: :d, corrected_from: :a }
+  app.correct("a")
+  expect app.sheet == class_at_first_question().sheet
+}
+
+test "a correction keeps the other rulings, but drops a second answer that becomes the key" {
+  var app = class_at_first_question()
+  app.accept("c")
+  app.perform(:withdraw_or_restore)
+  app.correct("d")
+  expect app.sheet.questions[0]
+    == Question { key: :d, second: :c, is_withdrawn: true, corrected_from: :a }
+  app.correct("c")
+  expect app.sheet.questions[0] == Question { key: :c, is_withdrawn: true, corrected_from: :a }
+  expect app.marks() == ["1/1", "1/1", "0/1", "1/1"]
+}
+
+test "anything but a new letter after Ctrl-K changes nothing" {
+  var app = class_at_first_question()
+  app.correct("c")
+  app.accept("d")
+  start = copy app
+  app.perform(:ask_for_correction)
+  app.perform(
+    each(:type_char('c'), :type_char('x'), :type_char(' '), :backspace, :clear, :undo, :remove)
+  )
+  expect app.sheet == start.sheet and app.cursor == start.cursor and app.undos.size == 2
+  expect app.prompt is none and app.notice is not none
+}
+
+test "a corrected key can't be typed over or deleted" {
+  var app = class_at_first_question()
+  app.correct("c")
+  app.move_to(key_row, 0)
+  app.perform(each(:type_char('a'), :type_char('c'), :type_char('d'), :clear))
+  expect app.sheet.questions[0] == Question { key: :c, corrected_from: :a }
+  expect app.place() == :key(0) and app.notice_text() == key_is_corrected
+}
+
+type Ruling = correct(Choice) | accept(Choice) | drop_second | withdraw | undo | next_question
+
+test "no run of rulings changes what a pupil's mark was" (seed: u64, rulings: List<Ruling>) {
+  start = likely_class(seed)
+  var app = App.new(start)
+  app.move_to(each(key_row, 0), 0)
+  for ruling in rulings {
+    match ruling {
+      :correct(letter) => app.correct(letter.symbol)
+      :accept(letter) => app.accept(letter.symbol)
+      :drop_second => app.accept("<")
+      :withdraw => app.perform(:withdraw_or_restore)
+      :undo => app.perform(:undo)
+      :next_question => app.move_to(app.cursor.row, (app.cursor.column + 1) % start.questions.size)
+    }
+
+    expect app.sheet.pupils.map(pupil => model_mark(app.sheet, pupil, with_rulings: false))
+      == start.pupils.map(pupil => model_mark(start, pupil, with_rulings: false))
+  }
 }
 
 test "a pupil or a question can be removed, and brought back" {
@@ -231,5 +313,5 @@ test "going to a doubted key leaves it as it was" {
   var app = App.new(sheet)
   app.perform(:go_to_next_flag)
   expect app.question_at_cursor() == 0 and analysis.examine(sheet, 0).verdict == :doubtful_key(:b)
-  expect app.sheet == sheet and app.asking_for_second is none
+  expect app.sheet == sheet and app.prompt is none
 }

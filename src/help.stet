@@ -9,20 +9,21 @@ const typing_keys: List<Text> = [
   "Delete       empty a cell",
   "Arrows, Home, End   move about",
   "Page Up, Page Down  move by a page",
+  "Ctrl-Q       quit",
 ]
 
 const commands: List<Text> = [
+  "Ctrl-K  correct a key, on the record",
   "Ctrl-A  accept a second answer",
   "Ctrl-W  withdraw or restore a question",
   "Ctrl-F  go to the next flagged question",
   "Ctrl-E  export review.txt",
   "Ctrl-D  remove a row, or a key's question",
   "Ctrl-Z  undo, and Ctrl-Y to redo",
-  "Ctrl-Q  quit",
 ]
 
 const reading =
-  "Wrong answers are in lower case. \"Was\" is the mark before second answers and withdrawals. "
+  "Wrong answers are in lower case. D>A is a corrected key. \"Was\" is the mark before any ruling. "
     + "Under a question, 9|2 means 9 of the strongest and 2 of the weakest: "
     + "the top and bottom 27% on the other questions. Ties stay together."
 

@@ -2,12 +2,17 @@
 // judges.
 part of app
 
-// The key, the second answers and the withdrawals after any action but undo or redo.
+// Whether the action asks for a ruling, answers such a prompt, or withdraws or restores a question.
+spec fn is_ruling(app: App, action: Action) -> Bool {
+  app.prompt is not none or action is :ask_for_second | :ask_for_correction | :withdraw_or_restore
+}
+
+// The key and the rulings after any action but undo or redo.
 spec fn questions_after(app: App, action: Action) -> [Question] {
   questions = app.sheet.questions
-  column = app.asking_for_second else app.cursor.column
+  column = app.prompt?.column else app.cursor.column
   letter = letter_typed(action)
-  if app.asking_for_second is none and app.cursor.row == key_row {
+  if app.prompt is none and app.cursor.row == key_row {
     if column == questions.size {
       if letter is some(key) { return questions + [Question { key }] }
       if action is :backspace and is_unanswered(app.sheet, column - 1) {
@@ -25,14 +30,24 @@ spec fn questions_after(app: App, action: Action) -> [Question] {
 // What becomes of the one question that the cursor is in, or that was asked about.
 spec fn question_after(app: App, action: Action, question: Question) -> Question {
   letter = letter_typed(action)
-  if app.asking_for_second is not none {
+  if app.prompt?.wanted == :correct_key {
+    if letter is some(key) {
+      first = question.corrected_from else question.key
+      return Question {
+        key,
+        second: if question.second == key { none } else { question.second },
+        is_withdrawn: question.is_withdrawn,
+        corrected_from: if key == first { none } else { first },
+      }
+    }
+  } else if app.prompt is not none {
     if action is :backspace | :clear { return Question { ..question, second: none } }
     if letter is some(second) and second != question.key and question.second is none {
       return Question { ..question, second }
     }
   } else if action is :withdraw_or_restore {
     return Question { ..question, is_withdrawn: not question.is_withdrawn }
-  } else if app.cursor.row == key_row and letter is some(key) {
+  } else if app.cursor.row == key_row and question.corrected_from is none and letter is some(key) {
     second = if question.second == key { none } else { question.second }
     return Question { ..question, key, second }
   }

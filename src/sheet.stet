@@ -49,6 +49,8 @@ pub fn Sheet.of(take questions: List<Question>, take pupils: List<Pupil>) -> She
   Sheet { questions, pupils }
 }
 
+pub fn Question.is_corrected(self) -> Bool { @corrected_from is not none }
+
 pub fn Question.first_key(self) -> Choice { @corrected_from else @key }
 
 pub fn Question.accepts(self, answer: Answer) -> Bool {
@@ -114,6 +116,24 @@ pub spec fn earns_mark(question: Question, answer: Answer) -> Bool {
 pub spec fn marks_earned(questions: [Question], answers: [Answer]) -> Int {
   range_list(0, questions.size)
     .count(at => at < answers.size and earns_mark(questions[at], answers[at]))
+}
+
+// Whether the answer would earn a mark under the first key, with no other ruling.
+pub spec fn earned_as_set(question: Question, answer: Answer) -> Bool {
+  answer == (question.corrected_from else question.key)
+}
+
+// A pupil's "Was".
+pub spec fn marks_as_set(questions: [Question], answers: [Answer]) -> Int {
+  range_list(0, questions.size)
+    .count(at => at < answers.size and earned_as_set(questions[at], answers[at]))
+}
+
+// The "Was" that's shown is the one that App.perform claims no ruling changes.
+pub proof fn was_is_the_mark_as_set(questions: [Question], answers: [Answer]) {
+  require answers.size == questions.size
+  claim mark(before_rulings(questions), answers) == marks_as_set(questions, answers)
+  claim highest_mark(before_rulings(questions)) == questions.size
 }
 
 // Accepting a second answer gives one more mark to those who chose it, and costs nobody a mark.

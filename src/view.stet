@@ -2,7 +2,7 @@
 import extra/term_ui as ui
 import extra/tui { Event, Style }
 import ./analysis
-import ./app { Action, App, Notice, Place, key_row }
+import ./app { Action, App, Notice, Place, Prompt, key_row }
 import ./grid { Layout, Scroll }
 import ./help
 import ./wording
@@ -99,6 +99,7 @@ fn action_for(event: Event, page_rows: Int) -> Action? {
       :backspace => event is :key(:backspace, _) | :key(:char('h'), :ctrl)
       :clear => event is :key(:delete, _)
       :ask_for_second => event is :key(:char('a'), :ctrl)
+      :ask_for_correction => event is :key(:char('k'), :ctrl)
       :withdraw_or_restore => event is :key(:char('w'), :ctrl)
       :remove => event is :key(:char('d'), :ctrl)
       :undo => event is :key(:char('z'), :ctrl)
@@ -122,6 +123,7 @@ fn action_for(event: Event, page_rows: Int) -> Action? {
     :key(:end, _) => :go_to_end
     :key(:char('f'), :ctrl) => :go_to_next_flag
     :key(:char('a'), :ctrl) => :ask_for_second
+    :key(:char('k'), :ctrl) => :ask_for_correction
     :key(:char('w'), :ctrl) => :withdraw_or_restore
     :key(:char('d'), :ctrl) => :remove
     :key(:char('z'), :ctrl) => :undo
@@ -164,18 +166,24 @@ fn status_lines(app: App, width: Size) {
 
 // The open question, or else the last notice, or else a hint.
 fn message(app: App) -> (Text, Style) {
-  if app.asking_for_second is some(column) {
-    prompt = if app.sheet.questions[column].second is some(second) {
-      "Q{column + 1} has the second answer {second.symbol}. Backspace drops it, and Esc keeps it."
-    } else {
-      "Second answer for Q{column + 1}? Type its letter, or Esc to cancel."
-    }
-
-    return (prompt, Style { reverse: true })
+  if app.prompt is some(prompt) { return (prompt_text(app, prompt), Style { reverse: true }) }
+  if app.notice is some(notice) { return (notice.text, notice_style(notice)) }
+  if app.place() is :key(column) and app.sheet.questions[column].is_corrected() {
+    return ("This key was corrected. Ctrl-K corrects it again.", Style {})
   }
 
-  if app.notice is some(notice) { return (notice.text, notice_style(notice)) }
   (hint(app.place()), Style {})
+}
+
+fn prompt_text(app: App, prompt: Prompt) -> Text {
+  Prompt { wanted, column } = prompt
+  if wanted is :correct_key {
+    "Correct key for Q{column + 1}? Type its letter, or Esc to cancel."
+  } else if app.sheet.questions[column].second is some(second) {
+    "Q{column + 1} has the second answer {second.symbol}. Backspace drops it, and Esc keeps it."
+  } else {
+    "Second answer for Q{column + 1}? Type its letter, or Esc to cancel."
+  }
 }
 
 // After help and quit, it has as many whole entries as there's room for.

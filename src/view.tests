@@ -4,8 +4,10 @@ import ./sheet { Question, Sheet }
 
 const up = "\x1b[A"
 const left = "\x1b[D"
+const right = "\x1b[C"
 const home = "\x1b[H"
 const ctrl_a = "\x01"
+const ctrl_k = "\x0b"
 const ctrl_w = "\x17"
 const page_up = "\x1b[5~"
 const f1 = "\x1bOP"
@@ -82,13 +84,42 @@ test "after a ruling, each mark is shown beside what it was" {
   expect withdrawn[4..6] == ["1 A B 1/1 2/2", "2 c B 1/1 1/2"] and withdrawn[19] == "Checkup out"
 }
 
+// Four full rows and an unfinished one. Q1 is corrected to C and then to B, from Ama's row.
+const corrected_twice = "abcd\rAma\rabcd\rKofi\rbbcd\rEsi\rabad\rYaw\rcbaa\rAddo, Nii\rab"
+  + "{up}{up}{up}{up}{left}{left}{ctrl_k}c{ctrl_k}b"
+
+test "a key that's corrected twice shows its first letter, and each mark what it was" {
+  lines = lines_after(Sheet.new(), corrected_twice)
+  expect lines[2] == "Key A>B B C D _ Mark Was"
+  expect lines[4..6] == ["1 Ama a B C D 3/4 4/4", "2 Kofi B B C D 4/4 3/4"]
+  expect lines_after(Sheet.new(), corrected_twice + ctrl_k)[22]
+    == "Correct key for Q1? Type its letter, or Esc to cancel."
+}
+
+test "in the key row, a corrected key points to Ctrl-K, and any other is mended with no record" {
+  keys = corrected_twice + up
+  expect lines_after(Sheet.new(), keys)[22] == "This key was corrected. Ctrl-K corrects it again."
+  expect ui.highlighted_text(frame_after(Sheet.new(), keys + "c")).trim() == "A>B"
+  expect words_after(Sheet.new(), keys + "c", (50, 20)).contains("Not changed. Use Ctrl-K")
+
+  lines = lines_after(Sheet.new(), keys + "c{right}c")
+  expect lines[2] == "Key A>B C C D _ Mark Was" and lines[4] == "1 Ama a b C D 2/4 3/4"
+}
+
+test "Ctrl-K changes nothing without a new letter, and is refused on a name" {
+  keys = corrected_twice + ctrl_k + each("x", "\x7f", "b", "\x1b[200~c\x1b[201~")
+  expect lines_after(Sheet.new(), keys)[..22] == lines_after(Sheet.new(), corrected_twice)[..22]
+  expect lines_after(Sheet.new(), corrected_twice + home + ctrl_k)[22]
+    == "Move to a question's column first."
+}
+
 test "the widest keys stand apart in the smallest window, wherever the cursor is" {
   var sheet = sheet_of("AAA", ["ADB"])
   for column in 0..3 {
     _ = sheet.apply(:set_question(column, Question { key: :a, corrected_from: :d, second: :b }))
   }
 
-  lines = text_after(sheet, page_up.repeat(2) + "\x1b[C".repeat(each(0..3)), (50, 20)).lines()
+  lines = text_after(sheet, page_up.repeat(2) + right.repeat(each(0..3)), (50, 20)).lines()
   expect squeezed(lines[2]) == "Key D>A+B D>A+B D>A+B Mark Was"
   expect squeezed(lines[4]) == "1 A d B 2/3 1/3"
 }
@@ -114,7 +145,7 @@ test "between rows, the flagged questions are listed with the doubtful keys firs
 
 test "the help fits a usual terminal, and keys typed there don't reach the grid" {
   lines = lines_after(Sheet.new(), "a?b")
-  expect lines[1].starts_with("Type the key") and lines[21].starts_with("A flag is a reason")
+  expect lines[1].starts_with("Type the key") and lines[22].starts_with("A flag is a reason")
   expect lines_after(Sheet.new(), "a?b\x1bc")[2] == "Key A C _ Mark"
 }
 
@@ -233,7 +264,7 @@ test "in any window that has the grid, the hint is whole, and the line of keys h
     session.send_keys(keys)
     frame = render(edit session, edit screen)
     lines = frame.text().lines()
-    message = if screen.app.asking_for_second is not none {
+    message = if screen.app.prompt is not none {
       "Q1 has the second answer B. Backspace drops it, and Esc keeps it."
     } else {
       screen.app.notice?.text else "{hint(screen.app.place())}"
@@ -271,6 +302,7 @@ test "in any window that has the help, each key is beside what it does, and noth
     "Delete empty a cell",
     "Arrows, Home, End move about",
     "Page Up, Page Down move by a page",
+    "Ctrl-K correct a key, on the record",
     "Ctrl-A accept a second answer",
     "Ctrl-W withdraw or restore a question",
     "Ctrl-F go to the next flagged question",
@@ -286,7 +318,7 @@ test "in any window that has the help, each key is beside what it does, and noth
   expect squeezed(pages[19].replace("┃", "")).contains("Nothing is changed for you.")
 }
 
-type RulingKey = Int where 0 <= it < 8
+type RulingKey = Int where 0 <= it < 9
 
 test "in any window that has the grid, the finding and the notice are shown in full" (
   seed: u64,
@@ -297,14 +329,14 @@ test "in any window that has the grid, the finding and the notice are shown in f
   var session = ui.Session.new((min_width + extra_width % 40, min_height))
   _ = render(edit session, edit screen)
   for key in keys.first_items(10) {
-    session.send_keys(["\r", up, "\x1b[C", ctrl_a, ctrl_w, "a", "e", "x"][key])
+    session.send_keys(["\r", up, "\x1b[C", ctrl_a, ctrl_k, ctrl_w, "a", "e", "x"][key])
     words = squeezed(render(edit session, edit screen).text())
     if screen.app.question_at_cursor() is some(column) {
       expect words.contains(wording.finding(analysis.examine(screen.app.sheet, column)))
     }
 
     if screen.app.notice is some(notice) { expect words.contains(notice.text) }
-    if screen.app.asking_for_second is not none {
+    if screen.app.prompt is not none {
       expect words.contains("Esc keeps it.") or words.contains("Esc to cancel.")
     }
   }
@@ -332,7 +364,7 @@ test "on every page, and in a small window, a failed save and the last warning a
   expect shown.contains("It went wrong.")
 }
 
-type TestKey = Int where 0 <= it < 22
+type TestKey = Int where 0 <= it < 23
 
 test "whatever is pressed, the cursor is in view" (
   keys: List<TestKey>,
@@ -356,6 +388,7 @@ test "whatever is pressed, the cursor is in view" (
     page_up,
     "\x1b[6~",
     ctrl_a,
+    ctrl_k,
     ctrl_w,
     "\x04",
     "\x06",
