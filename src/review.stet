@@ -1,9 +1,9 @@
 // The review that's exported: plain text, to print or to hand to a tutor.
 import unicode
-import extra/tui
 import ./analysis { Item }
 import ./sheet { Answer, Question, Sheet, before_rulings, highest_mark, mark }
 import ./wording
+import ./wrapping
 
 const line_width = 78
 
@@ -31,8 +31,7 @@ pub fn write(test_name: Str, sheet: Sheet) -> Text {
 fn heading(title: Str) -> Text { "{title}\n{"-".repeat(title.size)}\n" }
 
 fn paragraph(text: Str) -> Text {
-  rows = tui.wrap([tui.Run { text }], line_width)
-  rows.map(row => "{row.map(run => run.text).join("").trim_end()}\n").join("")
+  wrapping.wrap(text, line_width).map(row => "{row}\n").join("")
 }
 
 fn or_none(take text: Text) -> Text {

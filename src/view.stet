@@ -6,6 +6,7 @@ import ./app { Action, App, Notice, Place, Prompt, key_row }
 import ./grid { Layout, Scroll }
 import ./help
 import ./wording
+import ./wrapping
 
 pub data Screen {
   app: App,
@@ -62,7 +63,7 @@ fn grid_page(edit screen: Screen, window_width: Size) {
 
   ui.column(
     height: :fixed(if window_width < usual_width { 3 } else { 2 }),
-    () => finding_lines(screen.app),
+    () => finding_lines(screen.app, window_width),
   )
   status_lines(screen.app, window_width)
 }
@@ -149,11 +150,17 @@ fn title_line(screen: Screen) {
 }
 
 // Explains the verdict on the question that the cursor is in, or else lists the flags.
-fn finding_lines(app: App) {
+fn finding_lines(app: App, width: Size) {
   column =
     app.question_at_cursor() else return ui.text(wording.overview(analysis.examine_all(app.sheet)))
   item = analysis.examine(app.sheet, column)
-  ui.text("Q{column + 1} {wording.finding(item)}", style: grid.verdict_style(item.verdict))
+  var text = "Q{column + 1} {wording.finding(item)}"
+  if item.verdict is :doubtful_key(_) {
+    // Plain wrapping could split Ctrl-K at its hyphen.
+    text = wrapping.pack([text, "Ctrl-K corrects the key."], width).join("\n")
+  }
+
+  ui.text(text, style: grid.verdict_style(item.verdict))
 }
 
 // A narrow window always keeps two rows for the message, so that the grid doesn't jump about.

@@ -1,5 +1,5 @@
 // A Session runs the view with no terminal.
-import ./examples { class_of, likely_class, model_marks, sheet_of, squeezed }
+import ./examples { class_of, likely_class, model_marks, sample_class, sheet_of, squeezed }
 import ./sheet { Question, Sheet }
 
 const up = "\x1b[A"
@@ -7,6 +7,7 @@ const left = "\x1b[D"
 const right = "\x1b[C"
 const home = "\x1b[H"
 const ctrl_a = "\x01"
+const ctrl_f = "\x06"
 const ctrl_k = "\x0b"
 const ctrl_w = "\x17"
 const page_up = "\x1b[5~"
@@ -111,6 +112,29 @@ test "Ctrl-K changes nothing without a new letter, and is refused on a name" {
   expect lines_after(Sheet.new(), keys)[..22] == lines_after(Sheet.new(), corrected_twice)[..22]
   expect lines_after(Sheet.new(), corrected_twice + home + ctrl_k)[22]
     == "Move to a question's column first."
+}
+
+test "a doubted key names Ctrl-K at any width, even beside a notice or a prompt" {
+  sheet = each(sample_class(), class_of("B".repeat(150), "", "A".repeat(150)))
+  var screen = Screen { app: App.new(sheet) }, session = ui.Session.new((min_width, min_height))
+  screen.app.perform(:move_by(0, if sheet == sample_class() { 4 } else { 1 }))
+  screen.app.perform(each(:cancel, :type_char('x'), :ask_for_second))
+  for width in min_width..=130 {
+    session.resize((width, min_height))
+    words = squeezed(render(edit session, edit screen).text())
+    expect words.contains(" be correct? Ctrl-K corrects the key.")
+  }
+}
+
+test "correcting the sample's doubted key moves 24 marks, and settles the question" {
+  at_q4 = ctrl_f.repeat(2)
+  expect lines_after(sample_class(), at_q4)[20].starts_with("Q4 Check the key")
+  lines = lines_after(sample_class(), "{at_q4}{ctrl_k}a")
+  expect lines[0] == "Checkup: quiz 32 pupils counted, average 60%"
+  expect lines[2].starts_with("Key B B C D>A A ") and lines[19].words().get(4) == "ok"
+  expect lines[22] == "Q4 key corrected from D to A. Marks: 17 up, 7 down. Average: 58% to 60%."
+  expect lines.any(line => line.starts_with("33 (next pupil)"))
+  expect not lines.any(line => line.contains("Ctrl-K"))
 }
 
 test "the widest keys stand apart in the smallest window, wherever the cursor is" {
