@@ -1,6 +1,7 @@
 // The review that's exported: plain text, to print or to hand to a tutor.
 import unicode
 import ./analysis { Item }
+import ./marks_to_correct
 import ./sheet { Answer, Question, Sheet, before_rulings, highest_mark, mark }
 import ./wording
 import ./wrapping
@@ -16,6 +17,7 @@ pub fn write(test_name: Str, sheet: Sheet) -> Text {
     ),
     heading("Questions to look at") + flagged(items),
     heading("Rulings") + rulings(sheet.questions),
+    heading(marks_to_correct.title) + joined(marks_to_correct.lines(sheet, line_width)),
   ]
 
   answers = wording.listed_answers(sheet)
@@ -30,9 +32,9 @@ pub fn write(test_name: Str, sheet: Sheet) -> Text {
 
 fn heading(title: Str) -> Text { "{title}\n{"-".repeat(title.size)}\n" }
 
-fn paragraph(text: Str) -> Text {
-  wrapping.wrap(text, line_width).map(row => "{row}\n").join("")
-}
+fn joined(rows: [Text]) -> Text { rows.map(row => "{row}\n").join("") }
+
+fn paragraph(text: Str) -> Text { joined(wrapping.wrap(text, line_width)) }
 
 fn or_none(take text: Text) -> Text {
   if text.is_empty() { "None.\n" } else { text }
