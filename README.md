@@ -43,6 +43,7 @@ Type the correct letters along the top row, and press Enter. Then, for each pupi
 | Ctrl-K, then a letter | Correct the key, on the record. The key row then shows `D>A`. A letter typed in the key row only mends a slip, and is refused on a corrected question |
 | Ctrl-A, then a letter | Accept a second answer. Backspace in place of the letter drops it, which you must do before accepting another |
 | Ctrl-W | Withdraw the question, or restore it |
+| Ctrl-L | List the marks to correct: who has gained or lost a mark since "Was", and on which questions. Esc closes it |
 | Ctrl-D | Remove the pupil, or in the key row, the question |
 | Ctrl-Z, Ctrl-Y | Undo, redo |
 | Ctrl-E | Export review.txt to the test's folder |

@@ -5,6 +5,7 @@ import ./analysis
 import ./app { Action, App, Notice, Place, Prompt, key_row }
 import ./grid { Layout, Scroll }
 import ./help
+import ./marks_to_correct
 import ./wording
 import ./wrapping
 
@@ -13,8 +14,10 @@ pub data Screen {
   test_name: Text = "",
   scroll: Scroll = Scroll {},
   save_problem: Text? = none,
-  shows_help: Bool = false,
+  page: Page = :grid,
 }
+
+pub type Page = grid | help | marks_to_correct
 
 // The least that shows the frozen rows with a pupil and two questions between them.
 const min_width = 50
@@ -23,16 +26,17 @@ const min_height = 20
 // In a narrower window than this, the words take more rows.
 const usual_width = 80
 
+const scroll_bar_width = 1
+
 // This runs several times for each key, so the sheet is changed only inside a handler.
 pub fn show(edit screen: Screen) {
   if ui.is_pressed(:char('q'), mods: :ctrl) { ui.quit() }
   ui.with_size((width, height) => {
-    if width < min_width or height < min_height {
-      too_small_page(screen)
-    } else if screen.shows_help {
-      help_page(edit screen, width)
-    } else {
-      grid_page(edit screen, width)
+    if width < min_width or height < min_height { return too_small_page(screen) }
+    match screen.page {
+      :grid => grid_page(edit screen, width)
+      :help => help_page(edit screen, width)
+      :marks_to_correct => marks_to_correct_page(edit screen, width)
     }
   })
 
@@ -51,14 +55,17 @@ fn grid_page(edit screen: Screen, window_width: Size) {
   title_line(screen)
   if ui.is_pressed(:function(1))
       or (question_mark_opens_help(screen.app) and ui.is_pressed(:char('?'))) {
-    screen.shows_help = true
+    screen.page = :help
   }
 
   ui.with_size((width, height) => {
     layout = Layout.new(screen.app, screen.scroll, width, height)
     screen.scroll = layout.scroll
     ui.canvas((edit frame) => grid.draw(edit frame, screen.app, layout))
-    ui.on_event(event => handle(edit screen.app, event, layout.visible_rows))
+    ui.on_event(event => {
+      if event is :key(:char('l'), :ctrl) { screen.page = :marks_to_correct }
+      handle(edit screen.app, event, layout.visible_rows)
+    })
   })
 
   ui.column(
@@ -77,8 +84,19 @@ fn help_page(edit screen: Screen, width: Size) {
   if screen.app.notice is some(notice) { show_notice(notice) }
   ui.label("Press Esc to go back.", style: Style { dim: true })
   if ui.is_pressed(:escape) or ui.is_pressed(:enter) or ui.is_pressed(:char('?')) {
-    screen.shows_help = false
+    screen.page = :grid
   }
+}
+
+// Only Esc closes it, so that a row that's typed here by mistake can't run on into the grid.
+fn marks_to_correct_page(edit screen: Screen, width: Size) {
+  title_line(screen)
+  ui.label(marks_to_correct.title, style: Style { bold: true })
+  lines = marks_to_correct.lines(screen.app.sheet, Size(width - scroll_bar_width))
+  ui.scroll_list("marks", lines.size, at => ui.label(lines[at]))
+  if screen.app.notice is some(notice) { show_notice(notice) }
+  ui.label("Arrows scroll. Press Esc to go back.", style: Style { dim: true })
+  if ui.is_pressed(:escape) { screen.page = :grid }
 }
 
 fn handle(edit app: App, event: Event, page_rows: Int) -> Bool {
@@ -129,7 +147,8 @@ fn action_for(event: Event, page_rows: Int) -> Action? {
     :key(:char('d'), :ctrl) => :remove
     :key(:char('z'), :ctrl) => :undo
     :key(:char('y'), :ctrl) => :redo
-    :key(:escape, _) | :paste(_) => :cancel
+    // Ctrl-L leaves the grid, and a prompt mustn't lie in wait behind the list.
+    :key(:escape, _) | :key(:char('l'), :ctrl) | :paste(_) => :cancel
     else => none
   }
 }

@@ -9,6 +9,7 @@ const home = "\x1b[H"
 const ctrl_a = "\x01"
 const ctrl_f = "\x06"
 const ctrl_k = "\x0b"
+const ctrl_l = "\x0c"
 const ctrl_w = "\x17"
 const page_up = "\x1b[5~"
 const f1 = "\x1bOP"
@@ -135,6 +136,81 @@ test "correcting the sample's doubted key moves 24 marks, and settles the questi
   expect lines[22] == "Q4 key corrected from D to A. Marks: 17 up, 7 down. Average: 58% to 60%."
   expect lines.any(line => line.starts_with("33 (next pupil)"))
   expect not lines.any(line => line.contains("Ctrl-K"))
+}
+
+// The lines of the list of marks to correct, in a window that's tall enough for all of them.
+fn list_after(take sheet: Sheet, keys: Str) -> List<Text> {
+  lines = text_after(sheet, keys + ctrl_l, (80, 50)).lines().map(line => squeezed(line))
+  expect lines[1] == "Marks to correct"
+  lines[2..49].filter(line => not line.is_empty())
+}
+
+test "the first key can be accepted so that nobody loses, and correcting back ends it all" {
+  corrected = "{ctrl_f}{ctrl_f}{ctrl_k}a"
+  entries = list_after(sample_class(), corrected)
+  expect entries.size == 24 and entries.has("5 Selorm Alhassan 10/12 to 11/12 Q4 +1")
+  expect entries.has("8 Efua Ansah 10/12 to 9/12 Q4 -1")
+
+  accepted = "{corrected}{ctrl_a}d"
+  expect lines_after(sample_class(), accepted)[2] == "Key B B C D>A+D A A D C Mark Was"
+  gains = list_after(sample_class(), accepted)
+  expect gains.size == 17 and gains.all(entry => entry.ends_with("/12 Q4 +1"))
+
+  back = "{accepted}{ctrl_k}d"
+  expect lines_after(sample_class(), back)[2] == "Key B B C D A A D C Mark"
+  expect list_after(sample_class(), back) == ["None."]
+  expect lines_after(sample_class(), back + "\x1a")[2] == "Key B B C D>A+D A A D C Mark Was"
+}
+
+test "the list follows each kind of ruling, and names no key that was only mended" {
+  (ama, kofi) = ("1 Ama 4/4 to 3/4 Q1 -1", "2 Kofi 3/4 to 4/4 Q1 +1")
+  left_out = "This list left out 1 unfinished row."
+  expect list_after(Sheet.new(), corrected_twice) == [ama, kofi, "3 Esi 3/4 to 2/4 Q1 -1", left_out]
+  expect list_after(Sheet.new(), "{corrected_twice}{up}c{right}c")
+    == ["1 Ama 3/4 to 2/4 Q1 -1", "2 Kofi 2/4 to 3/4 Q1 +1", "3 Esi 2/4 to 1/4 Q1 -1", left_out]
+
+  accepted = "{corrected_twice}{right}{right}{ctrl_a}a"
+  expect list_after(Sheet.new(), accepted)
+    == [ama, kofi, "3 Esi 3/4 to 3/4 Q1 -1, Q3 +1", "4 Yaw 1/4 to 2/4 Q3 +1", left_out]
+
+  // Correcting a question that's withdrawn moves no mark.
+  expect list_after(Sheet.new(), "{accepted}{right}{ctrl_w}" + each("", "{ctrl_k}a")) == [
+    "The test is now out of 3, not 4.",
+    "1 Ama 4/4 to 2/3 Q1 -1, Q4 -1",
+    "2 Kofi 3/4 to 3/3 Q1 +1, Q4 -1",
+    "3 Esi 3/4 to 2/3 Q1 -1, Q3 +1, Q4 -1",
+    "4 Yaw 1/4 to 2/3 Q3 +1",
+    left_out,
+  ]
+}
+
+test "nothing that's typed in the list reaches the grid, and no prompt waits behind it" {
+  typed = each("abc", "\rabc", "\x7f\x1b[3~\x04\x1a{ctrl_w}{ctrl_k}d", "?{ctrl_l}a\t{up}")
+  keys = corrected_twice + each("", ctrl_k, ctrl_a) + "{ctrl_l}{typed}\x1b"
+  expect lines_after(Sheet.new(), keys)[..22] == lines_after(Sheet.new(), corrected_twice)[..22]
+  expect not lines_after(Sheet.new(), keys)[22].contains("Type its letter")
+}
+
+test "in a narrow window, the list scrolls to its end and no entry is cut" {
+  var screen = Screen { app: App.new(sample_class()) }
+  var session = ui.Session.new((each(min_width..=56), min_height))
+  _ = render(edit session, edit screen)
+  session.send_keys("{right}{ctrl_w}".repeat(12) + ctrl_l)
+  var pages = List<Text>()
+  for _ in 0..80 {
+    pages.push(squeezed(render(edit session, edit screen).text().replace("┃", "")))
+    session.send_keys("\x1b[B")
+  }
+
+  expect pages[0].contains("Marks to correct The test is now out of 0, not 12. 1 Kojo Boateng ")
+  expect pages.any(
+    page => page.contains(
+      " 17 Esi Agyei 11/12 to 0/0 Q1 -1, Q2 -1, Q3 -1, Q5 -1, Q6 -1, Q7 -1, Q8 -1, Q9 -1, Q10 -1, Q11 -1, Q12 -1 18 "
+    )
+  )
+  expect pages[79].contains(" 32 Issah Alhassan 8/12 to 0/0 ")
+    and pages[79].contains("Q12 -1 Arrows")
+  expect not pages.any(page => page.contains("…"))
 }
 
 test "the widest keys stand apart in the smallest window, wherever the cursor is" {
@@ -309,7 +385,7 @@ test "in any window that has the grid, the hint is whole, and the line of keys h
 }
 
 test "in any window that has the help, each key is beside what it does, and nothing is cut" {
-  var screen = Screen { app: App.new(Sheet.new()), shows_help: true }
+  var screen = Screen { app: App.new(Sheet.new()), page: :help }
   var session = ui.Session.new((each(min_width..=100), min_height))
   var pages = List<Text>()
   for _ in 0..20 {
@@ -330,6 +406,7 @@ test "in any window that has the help, each key is beside what it does, and noth
     "Ctrl-A accept a second answer",
     "Ctrl-W withdraw or restore a question",
     "Ctrl-F go to the next flagged question",
+    "Ctrl-L list the marks to correct",
     "Ctrl-E export review.txt",
     "Ctrl-D remove a row, or a key's question",
     "Ctrl-Z undo, and Ctrl-Y to redo",
@@ -366,7 +443,7 @@ test "in any window that has the grid, the finding and the notice are shown in f
   }
 }
 
-type PageKey = Int where 0 <= it < 6
+type PageKey = Int where 0 <= it < 7
 
 test "on every page, and in a small window, a failed save and the last warning are both shown" (
   keys: List<PageKey>,
@@ -376,10 +453,10 @@ test "on every page, and in a small window, a failed save and the last warning a
   var screen = Screen { app: App.new(sheet_of("AB", ["A."])), save_problem: "the disk is full" }
   var session = ui.Session.new((80, 24))
   _ = render(edit session, edit screen)
-  session.send_keys(keys.map(key => ["?", f1, ctrl_a, "\r", up, "a"][key]).join(""))
+  session.send_keys(keys.map(key => ["?", f1, ctrl_l, ctrl_a, "\r", up, "a"][key]).join(""))
   session.send_event(:paste("abc"))
   text = render(edit session, edit screen).text()
-  expect screen.shows_help or text.contains("Pasted text isn't read")
+  expect screen.page != :grid or text.contains("Pasted text isn't read")
 
   screen.app.warn("It went wrong.")
   session.resize((20 + extra_width / 4, 8 + extra_height / 8))
