@@ -46,7 +46,7 @@ Type the correct letters along the top row, and press Enter. Then, for each pupi
 | Ctrl-L | List the marks to correct: who has gained or lost a mark since "Was", and on which questions. Esc closes it |
 | Ctrl-D | Remove the pupil, or in the key row, the question |
 | Ctrl-Z, Ctrl-Y | Undo, redo |
-| Ctrl-E | Export review.txt to the test's folder |
+| Ctrl-E | Export review.txt, and marks.csv for a spreadsheet, to the test's folder |
 | F1 | Help. In the key row, ? opens it too |
 | Ctrl-Q | Quit |
 

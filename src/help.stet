@@ -18,7 +18,7 @@ const commands: List<Text> = [
   "Ctrl-W  withdraw or restore a question",
   "Ctrl-F  go to the next flagged question",
   "Ctrl-L  list the marks to correct",
-  "Ctrl-E  export review.txt",
+  "Ctrl-E  export review.txt and marks.csv",
   "Ctrl-D  remove a row, or a key's question",
   "Ctrl-Z  undo, and Ctrl-Y to redo",
 ]

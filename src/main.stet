@@ -8,12 +8,13 @@ import screen_io { ScreenIo }
 import terminal
 import extra/term_ui as ui
 import ./app { App }
+import ./mark_list
 import ./review
 import ./storage { AnswersFile, Problem }
 import ./view { Screen }
 
 // Nothing acts on the sheet but a key that's pressed, and an export, which leaves it as it was.
-claim never uses App.perform except [view.handle, export_review]
+claim never uses App.perform except [view.handle, export]
 
 claim before App.new(sheet) {
   not App.perform called and last storage.load returned loaded and loaded == sheet
@@ -23,9 +24,16 @@ claim before App.new(sheet) {
 claim before storage.load(_) { storage.lock returned _ }
 claim before storage.save(_, _) { storage.load returned _ }
 claim never uses storage.save except [AnswersFile.update]
-claim never uses files except [storage.lock, storage.load, storage.save, storage.export_review]
 
-// Checks the questions of a multiple-choice test. FOLDER keeps that test's answers and review, and
+claim never uses files except [
+  storage.lock,
+  storage.load,
+  storage.save,
+  storage.export_review,
+  storage.export_marks,
+]
+
+// Checks the questions of a multiple-choice test. FOLDER keeps that test's answers and exports, and
 // is made if it's new.
 data Options { folder: cli.File }
 
@@ -54,16 +62,30 @@ fn autosave(folder: Path, edit state: State) {
   }
 }
 
-fn export_review(folder: Path, edit screen: Screen) {
+// Each file is tried, whatever becomes of the other.
+fn export(folder: Path, edit screen: Screen) {
   claim screen.app.sheet == old screen.app.sheet
 
   // The notice below would be hidden by an open question.
   screen.app.perform(:cancel)
+  var review_problem: Text? = none
   storage.export_review(folder, review.write(screen.test_name, screen.app.sheet)) catch e {
-    return screen.app.warn("The review wasn't written: {e.unquoted()}")
+    review_problem = "{e.unquoted()}"
   }
 
-  screen.app.inform("Wrote review.txt in {screen.test_name}.")
+  storage.export_marks(folder, mark_list.write(screen.app.sheet)) catch e {
+    if review_problem is none {
+      return screen.app.warn("marks.csv wasn't written: {e.unquoted()}")
+    }
+
+    return screen.app.warn("Neither review.txt nor marks.csv was written: {e.unquoted()}")
+  }
+
+  if review_problem is some(problem) {
+    return screen.app.warn("The review wasn't written: {problem}")
+  }
+
+  screen.app.inform("Wrote review.txt and marks.csv in {screen.test_name}.")
 }
 
 // Takes over the terminal, runs the view until it ends, and then puts the terminal back.
@@ -72,7 +94,7 @@ fn run_on_screen(folder: Path, edit state: State) -> ui.Ending {
   (ending, received) = terminal.full_screen(time_to_stop, screen => with ScreenIo = screen.io() {
     ui.run(edit state, options, (edit draft, edit provider) => with ui.View = edit provider {
       view.show(edit draft.screen)
-      if ui.is_pressed(:char('e'), mods: :ctrl) { export_review(folder, edit draft.screen) }
+      if ui.is_pressed(:char('e'), mods: :ctrl) { export(folder, edit draft.screen) }
       autosave(folder, edit draft)
     })
   }) catch e {

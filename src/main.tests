@@ -2,7 +2,7 @@
 import sockets { FakeSignals }
 import system { FakeDisk, FakeEnv, FakeLog, FakeStdin, FakeStdout }
 import unix { FakeTerminal }
-import ./examples { class_of, sheet_of }
+import ./examples { class_of, sample_class, sheet_of, squeezed }
 
 with Env = FakeEnv { vars: Map(), arguments: ["quiz"] },
   Fs, Disk, FileInfo, FileControl = FakeDisk.new(),
@@ -12,8 +12,11 @@ with Env = FakeEnv { vars: Map(), arguments: ["quiz"] },
   Stdout, Console = FakeStdout.new(),
   Terminal = FakeTerminal.new()
 
+const ctrl_a = "\x01"
 const ctrl_e = "\x05"
 const ctrl_f = "\x06"
+const ctrl_k = "\x0b"
+const ctrl_l = "\x0c"
 const ctrl_q = "\x11"
 const f1 = "\x1bOP"
 
@@ -83,7 +86,7 @@ test "Ctrl-E writes the review of what's on the screen" {
   run_as_written()
   Stdin.after(1s, "ab\r\rac{ctrl_e}")
   Stdin.after(2s, ctrl_q)
-  expect main() == 0 and Stdout.out.contains("Wrote review.txt in quiz.")
+  expect main() == 0 and Stdout.out.contains("Wrote review.txt and marks.csv in quiz.")
   expect io.read_text("quiz/review.txt") == review.write("quiz", sheet_of("AB", ["AC"]))
 }
 
@@ -94,6 +97,56 @@ test "it says so if the review can't be written" {
   Stdin.after(2s, ctrl_q)
   expect main() == 0 and Stdout.out.contains("review wasn't written")
   expect not Stdout.out.contains("Wrote")
+  expect io.read_text("quiz/marks.csv") == mark_list.write(sheet_of("AB", []))
+}
+
+test "it says so if marks.csv can't be written, or if neither file can" {
+  run_as_written()
+  io.make_folders("quiz/marks.csv")
+  can_write_review = each(true, false)
+  if not can_write_review { io.make_folders("quiz/review.txt") }
+  Stdin.after(1s, "ab?{ctrl_e}")
+  Stdin.after(2s, ctrl_q)
+  expect main() == 0 and not Stdout.out.contains("Wrote")
+  if can_write_review {
+    expect Stdout.out.contains("marks.csv wasn't written")
+    expect io.read_text("quiz/review.txt") == review.write("quiz", sheet_of("AB", []))
+  } else {
+    expect Stdout.out.contains("Neither review.txt nor marks.csv was written")
+  }
+}
+
+test "Ctrl-E replaces marks.csv with today's marks" {
+  run_as_written()
+  Stdin.after(1s, "abcd\rAma\rabcd\rKofi\rbbcd\rEsi\rabad\rYaw\rcbaa\rAddo, Nii\rab{ctrl_e}")
+
+  // Left and left reach Q1, and then right and right reach Q3.
+  Stdin.after(2s, "\x1b[D\x1b[D{ctrl_k}c{ctrl_k}b\x1b[C\x1b[C{ctrl_a}a{ctrl_e}{ctrl_q}")
+  expect main() == 0 and io.read_text("quiz/marks.csv") == """
+    Row,Pupil,Mark,Out of,Percent,Position
+    1,Ama,3,4,75,2
+    2,Kofi,4,4,100,1
+    3,Esi,3,4,75,2
+    4,Yaw,2,4,50,4
+    5,"Addo, Nii",,,,
+
+    """
+}
+
+test "a correction is saved, and the next run lists and exports its marks to correct" {
+  run_as_written()
+  io.make_folders("quiz")
+  storage.save("quiz", sample_class())
+  Stdin.after(1s, "{ctrl_f}{ctrl_f}{ctrl_k}a{ctrl_q}")
+  expect main() == 0 and storage.load("quiz").pupils == sample_class().pupils
+
+  Stdin.after(1s, ctrl_l)
+  Stdin.after(2s, ctrl_e + ctrl_q)
+  expect main() == 0 and Stdout.out.contains("5 Selorm Alhassan 10/12 to 11/12 Q4 +1")
+  lines = io.read_text("quiz/review.txt").lines().map(line => squeezed(line))
+  expect lines.has("Q4's key was corrected from D to A.")
+  expect lines.count(line => line.ends_with("/12 Q4 +1") or line.ends_with("/12 Q4 -1")) == 24
+  expect lines.has("8 Efua Ansah 10/12 to 9/12 Q4 -1")
 }
 
 test "a doubted key is still as it was after it's been opened, visited, exported and left alone" {

@@ -108,3 +108,5 @@ pub fn encode(sheet: Sheet) -> Text {
 }
 
 pub fn export_review(folder: Path, review: Str) { io.save("{folder}/review.txt", review) }
+
+pub fn export_marks(folder: Path, marks: Str) { io.save("{folder}/marks.csv", marks) }

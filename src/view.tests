@@ -407,7 +407,7 @@ test "in any window that has the help, each key is beside what it does, and noth
     "Ctrl-W withdraw or restore a question",
     "Ctrl-F go to the next flagged question",
     "Ctrl-L list the marks to correct",
-    "Ctrl-E export review.txt",
+    "Ctrl-E export review.txt and marks.csv",
     "Ctrl-D remove a row, or a key's question",
     "Ctrl-Z undo, and Ctrl-Y to redo",
     "Ctrl-Q quit",

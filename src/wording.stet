@@ -27,11 +27,13 @@ pub table tag(verdict: Verdict) -> Str {
 claim every verdict: Verdict { (tag(verdict) == "KEY?") == (verdict is :doubtful_key(_)) }
 
 // Rounds to the nearest whole percent, with a half going up.
-pub fn percent(part: Int, whole: Int) -> Text {
+pub fn rounded_percent(part: Int, whole: Int) -> Int {
   require whole > 0
 
-  "{(part * 200 + whole) / (whole * 2)}%"
+  (part * 200 + whole) / (whole * 2)
 }
+
+pub fn percent(part: Int, whole: Int) -> Text { "{rounded_percent(part, whole)}%" }
 
 // The verdict, the counts that it rests on, and what to do about it.
 pub fn finding(item: Item) -> Text {

@@ -1,0 +1,27 @@
+// The mark list that's exported, for a spreadsheet.
+import csv
+import ./analysis { counted_pupils }
+import ./sheet { Sheet, highest_mark, mark }
+import ./wording
+
+pub fn write(sheet: Sheet) -> Text {
+  out_of = highest_mark(sheet.questions)
+  class_marks = counted_pupils(sheet).map(pupil => mark(sheet.questions, pupil.answers))
+
+  // The writer for people would alter some names, and the school needs them as they were typed.
+  var file = csv.Writer.for_programs(',', line_ending: :lf)
+  file.write_row(["Row", "Pupil", "Mark", "Out of", "Percent", "Position"])
+  for row, pupil in sheet.pupils {
+    if not pupil.is_finished() {
+      file.write_row(["{row + 1}", pupil.name, "", "", "", ""])
+      continue
+    }
+
+    earned = mark(sheet.questions, pupil.answers)
+    percent = if out_of == 0 { "" } else { "{wording.rounded_percent(earned, out_of)}" }
+    position = 1 + class_marks.count(other => other > earned)
+    file.write_row(["{row + 1}", pupil.name, "{earned}", "{out_of}", percent, "{position}"])
+  }
+
+  file.take_text()
+}
