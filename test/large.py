@@ -1,9 +1,11 @@
 #!/usr/bin/env python3
-"""Finishes typing a whole year group's papers into the built $PROGRAM, and checks its review.
+"""Finishes typing a whole year group's papers into the built $PROGRAM, and checks its exports.
 
 The program has no limit on size, so this is about the most that anyone would type: 500 pupils and
-60 questions. The window is then closed without quitting, which must lose nothing.
+60 questions. The wrong key is then corrected and every other question withdrawn, for the longest
+list of marks to correct. Last, the window is closed without quitting, which must lose nothing.
 """
+import csv
 import fcntl
 import json
 import os
@@ -69,12 +71,41 @@ assert set(re.findall(r"^Q(\d+) Check the key", review, re.M)) == {str(MISKEYED 
 marks = [int(mark) for mark in re.findall(rf"^ *\d+  P\d+ +(\d+)/{QUESTIONS} ", review, re.M)]
 assert marks == [sum(given == right for given, right in zip(row, key)) for row in rows]
 
-type_text("Last\rs")
+RIGHT, HOME, END, DOWN = "\x1b[C", "\x1b[H", "\x1b[F", "\x1b[B"
+rulings = "".join(
+    RIGHT + (f"\x0b{truth[at]}" if at == MISKEYED else "\x17") for at in range(QUESTIONS)
+)
+threading.Thread(target=type_text, args=(rulings + "\x0c",), daemon=True).start()
+read_until(f"out of 1, not {QUESTIONS}.".encode())
+started = time.monotonic()
+type_text(DOWN * 50 + END + "\x05")
+read_until(b"marks.csv")
+print(f"{(time.monotonic() - started) / 52 * 1000:.2f} ms for each key in the list")
+
+now = [int(row[MISKEYED] == truth[MISKEYED]) for row in rows]
+entries = []
+for n, row in enumerate(rows):
+    gains = [(now[n] if at == MISKEYED else 0) - (row[at] == key[at]) for at in range(QUESTIONS)]
+    shifts = ", ".join(f"Q{at + 1} {gain:+}" for at, gain in enumerate(gains) if gain)
+    entries.append(f"{n + 1} P{n} {marks[n]}/{QUESTIONS} to {now[n]}/1 {shifts}")
+with open("year/review.txt") as file:
+    listed = file.read().split(f"not {QUESTIONS}.\n")[1].split("\n\n")[0]
+assert listed.split() == " ".join(entries).split()
+with open("year/marks.csv", newline="") as file:
+    assert list(csv.reader(file))[1:] == [
+        [str(cell) for cell in (n + 1, f"P{n}", mark, 1, mark * 100, 1 if mark else 1 + sum(now))]
+        for n, mark in enumerate(now)
+    ]
+
+type_text("\x1b")
+read_until(b"Strongest")
+type_text(HOME + "Last\rs")
 read_until(b"from A to E")
 os.close(keyboard)
 program.wait(30)
 with open("year/answers.json") as file:
     saved = json.load(file)
-assert [question["key"] for question in saved["questions"]] == key
+assert [question["key"] for question in saved["questions"]] == truth
+assert saved["questions"][MISKEYED]["corrected_from"] == key[MISKEYED]
 assert [pupil["answers"] for pupil in saved["pupils"][:-1]] == rows
 assert saved["pupils"][-1]["name"] == "Last"
