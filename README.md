@@ -19,7 +19,7 @@ Strongest|weakest    16|12 16|9   9|11 15|9  11|9  10|12 12|10 10|10
   left it blank       0|0   0|0   0|0   1|0   0|0   0|1   0|1   0|1
 Checkup               ok   easy   ok   KEY?   ok    ok   trap   ok
 Q4 Check the key: 10 of the 15 strongest pupils chose A, and 2 got it right.
-Could A be correct?
+Could A be correct? Ctrl-K corrects the key.
 ```
 
 ## Running it
@@ -62,13 +62,23 @@ Under a question, `10|6` means 10 of the strongest pupils and 6 of the weakest. 
 | hard | Under 25% got it right |
 | ok | None of those |
 
+## Handing back the marks
+A corrected key, a second answer and a withdrawal are *rulings*. Once there's one, "Was" shows each pupil's mark under the first keys, with no rulings. Ctrl-L and the review list the scripts to mend:
+
+     5 Selorm Alhassan 10/12 to 11/12 Q4 +1
+     8 Efua Ansah 10/12 to 9/12 Q4 -1
+
+marks.csv has a line for each pupil, with today's mark, under `Row,Pupil,Mark,Out of,Percent,Position`. Pupils who tie share a position.
+
 ## What's proved
 **Marks**
 - A pupil's mark is the number of questions, not withdrawn, where they chose the key or the second answer. The test is out of what a pupil who chose every key would get, and no mark is above that.
 - Offering a second answer never costs anybody a mark, whatever the letter and the question. On a question that counts, one that's accepted adds one mark for those who chose it. One that would replace another is refused.
 - Withdrawing a question takes off that question's mark and no other. No ruling alters a pupil's answers.
+- "Was" is the number of questions where the pupil chose the first key, out of all the questions. No ruling changes it.
+- The marks to correct are just the full rows that have gained or lost a mark on some question, in row order, each with just those questions in order. "Was", plus a pupil's gains and less their losses, is today's mark, and a full row that isn't listed has the mark that it had.
 
-The proofs stop at the function that gives a mark. That the screen and the review show the right mark, and the right "Was", beside each pupil is only tested.
+The proofs stop at the functions that give a mark and the list's entries. That the screen, the review and marks.csv show the right mark, "Was" and entry beside each pupil is only tested.
 
 **Groups and flags**
 - The ranking for a question is the same whatever that question's key, rulings and answers are.
@@ -81,9 +91,10 @@ The proofs stop at the function that gives a mark. That the screen and the revie
 The proofs stop at the counts and the verdict. Putting them into words, and under the right question, is only tested.
 
 **The key**
-- Apart from undo and redo, an action leaves every key, second answer and withdrawal as it was, except in these cases:
-  - A letter in the key row sets that question's key, and drops its second answer if that's the same letter. After the last key, it adds a question.
+- Apart from undo and redo, an action leaves every key, correction, second answer and withdrawal as it was, except in these cases:
+  - A letter in the key row sets that question's key, unless it has been corrected, and drops its second answer if that's the same letter. After the last key, it adds a question.
   - Ctrl-D on a key removes that question. Backspace after the last key removes it if no answer has been typed for it.
+  - Straight after Ctrl-K, a letter becomes the key of the cursor's question, and drops its second answer if that's the same letter. The question remembers its first key, unless that's the letter.
   - Straight after Ctrl-A, a letter gives the cursor's question a second answer if it has none, and Backspace or Delete drops it.
   - Ctrl-W withdraws or restores the cursor's question.
 - Moving about, going to a flag, saving and exporting leave the whole sheet as it was.
@@ -92,19 +103,19 @@ The proofs stop at the counts and the verdict. Putting them into words, and unde
 That this handler is given just the keys that were pressed is only tested.
 
 **Your work**
-- In a pupil's row, or the spare one, a letter or a blank goes into the cursor's cell, Delete empties it, Backspace empties the one before, and Ctrl-D removes that row. Apart from undo and redo, no other answer changes there, and a name changes only when the cursor is on it. The key straight after Ctrl-A changes no pupil.
+- In a pupil's row, or the spare one, a letter or a blank goes into the cursor's cell, Delete empties it, Backspace empties the one before, and Ctrl-D removes that row. Apart from undo and redo, no other answer changes there, and a name changes only when the cursor is on it. The key straight after Ctrl-A or Ctrl-K changes no pupil, and doesn't move the cursor.
 - Every edit can be undone. Undo goes back through exactly the sheets that there were, and redo forward again.
 - A save writes the sheet as it is then, in text that reads back as that sheet. Answers are saved only after the folder has been locked and read.
 - Each save reads the file first, and goes ahead only if it finds no answers there, or a sheet that this run opened with or has tried to save. A change in the instant between that read and the write would still be lost.
 - A failed autosave is recorded as a problem to show, and the sheet no longer counts as saved. However the screen closes, short of a kill or a panic outside it, a sheet that doesn't count as saved is then saved or printed.
 
 ## What's only tested
-- **The screen and the review,** by examples and on generated classes of up to 40 pupils. That includes percentages, averages and "2 up, 0 down", that warnings show on every page, and that findings, hints, the line of keys and the help fit a narrow window.
-- **The rest of typing:** that each key does give its action, that no character opens the help from a pupil's row, how a name is spelt, and where the cursor goes.
+- **The screen, the review and marks.csv,** by examples and on generated classes of up to 40 pupils. That includes percentages, positions, averages and "2 up, 0 down", that warnings show on every page, and that findings, hints, the line of keys, the help and the marks to correct fit a narrow window.
+- **The rest of typing:** that each key does give its action, that no character opens the help from a pupil's row, that nothing typed in the marks to correct changes the sheet, how a name is spelt, and where the cursor goes.
 - **Saving:** that it happens in time and to the right file, that a failure is shown, and that a damaged file is left alone. The tests use a full or failing disk, crashes, power cuts, signals, two copies open at once, and a file that's replaced during a run.
 - **Size:** test/large.py runs 500 pupils and 60 questions through the built program.
 
 ## What's checked as it runs
-A saved sheet is refused unless every row has one answer for each question, every key is a letter, and no second answer is the same as its key.
+A saved sheet is refused unless every row has one answer for each question, every key is a letter, and no key is the same as its second answer or as the key that it was corrected from.
 
 The proofs are about calls that finish, and don't rule out a panic. Indexes and sums are checked as they're used. If one fails while a key is handled, the sheet goes back to how it was before that key, and the screen says so.
