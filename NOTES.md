@@ -1,7 +1,7 @@
 # Notes
 
 ## Open questions about the spec
-- Should marks.csv guard against a spreadsheet's habits? It's written just as the ticket gives it. So with no byte-order mark, Excel may garble Ɛ or ɔ unless the file is imported as UTF-8, and a name that begins with `=`, `+`, `-` or `@` may be run as a formula. Either guard would change the file's first line or a pupil's name.
+- What should happen when a tie straddles the catch-up group's eighth place? The ticket doesn't say, and none of its cases has one. The spec says that pupils with equal scores always land in the same group (rule 4), and the group can't grow past eight (rule 12), so the whole tie is left out. That leaves places empty, and if nine or more share the lowest mark, the section lists nobody and only says "9 more pupils are under half marks." If rule 4 is meant just for the strongest and weakest, the places could be filled by row order, but then the order of typing would decide who gets help.
 
 ## Rules that must always hold
 1. A pupil gets one mark for each question where they chose the key or the accepted second answer. A withdrawn question counts for nobody.
@@ -15,6 +15,8 @@
 9. One strong pupil's miss is never enough for "the weakest did better".
 10. No ruling ever changes a pupil's "Was". The rulings are corrected keys, second answers and withdrawals.
 11. For every full row, "Was", plus the gains and less the losses listed for that pupil, is today's mark.
+12. The catch-up group never has more than eight pupils.
+13. Everyone in the catch-up group has a full row and under half marks.
 
 ## Other rules that a user would notice
 - The answers are the letters A to E. Any other letter is refused as a slip of the finger.
@@ -31,6 +33,7 @@
 - While the cursor's question is flagged KEY?, the screen names Ctrl-K.
 - The review's rulings give a question's correction, from its first key to today's, ahead of any other ruling on it.
 - "Marks to correct" has each full row that has gained or lost a mark on any question since "Was", even where these cancel. It begins with the new total if that has changed, and ends with how many unfinished rows it left out, even if it has no entries. A long entry wraps, and is never cut. Only Esc closes it, and nothing typed there changes the sheet.
+- "Catch-up group" comes straight after "Marks to correct", and is only in the review. It goes by today's mark, and exactly half isn't under half. A tie that doesn't fit is left out whole, and so is everyone above it. It says "None." only if nobody is under half marks, as in a test that's out of 0. Each entry has one line, however long the name is.
 - If two wrong letters drew equally many pupils, the earlier one is named. Percentages are rounded to the nearest whole, with a half going up.
 - The counts for E are shown only if the key or a pupil has an E.
 - Typing stops at the end of a row until Enter is pressed, so that a skipped or doubled letter is noticed. Pasted text is refused, and cancels Ctrl-A or Ctrl-K.
@@ -41,7 +44,7 @@
 - There's no rescue copy outside the test's folder. If saves are failing and the window is closed, the printed sheet goes with it.
 - A test can be open in only one window.
 - An answers.json that can't be read is never overwritten. Nor is one that something else has changed since the program read or wrote it, unless it has no questions or pupils. Saves fail until that file is moved away.
-- In marks.csv, a position is one more than the number of full rows with a higher mark. The percent is empty if the test is out of 0, and an unfinished row has just its number and name. A name with a comma or a double quote is quoted. It's UTF-8, and lines end in LF.
+- In marks.csv, a position is one more than the number of full rows with a higher mark. The percent is empty if the test is out of 0, and an unfinished row has just its number and name. A name with a comma or a double quote is quoted. It's UTF-8, always begins with a byte-order mark, and its lines end in LF. review.txt has no such mark.
 - Exporting replaces the folder's review.txt and marks.csv. If one can't be written, the other still is, and the screen says which failed.
 - With under five full rows, the review and Ctrl-F say that nothing has been judged yet.
 - The line of keys is always under the grid. In a narrow window it leaves out whole entries, but never help or quit, and a hint or a notice wraps above it. If that leaves room for under two pupils, the line above the counts gives way.
