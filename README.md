@@ -68,7 +68,9 @@ A corrected key, a second answer and a withdrawal are *rulings*. Once there's on
      5 Selorm Alhassan 10/12 to 11/12 Q4 +1
      8 Efua Ansah 10/12 to 9/12 Q4 -1
 
-marks.csv has a line for each pupil, with today's mark, under `Row,Pupil,Mark,Out of,Percent,Position`. Pupils who tie share a position.
+marks.csv has a line for each pupil, with today's mark, under `Row,Pupil,Mark,Out of,Percent,Position`. Pupils who tie share a position. It begins with a UTF-8 byte-order mark, so that Ɛ and ɔ survive opening it by a double click.
+
+Names are written just as they were typed, so **a spreadsheet may take a name that begins with `=`, `+`, `-` or `@` for a formula.**
 
 ## What's proved
 **Marks**

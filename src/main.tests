@@ -123,7 +123,7 @@ test "Ctrl-E replaces marks.csv with today's marks" {
   // Left and left reach Q1, and then right and right reach Q3.
   Stdin.after(2s, "\x1b[D\x1b[D{ctrl_k}c{ctrl_k}b\x1b[C\x1b[C{ctrl_a}a{ctrl_e}{ctrl_q}")
   expect main() == 0 and io.read_text("quiz/marks.csv") == """
-    Row,Pupil,Mark,Out of,Percent,Position
+    \u{feff}Row,Pupil,Mark,Out of,Percent,Position
     1,Ama,3,4,75,2
     2,Kofi,4,4,100,1
     3,Esi,3,4,75,2
@@ -131,6 +131,17 @@ test "Ctrl-E replaces marks.csv with today's marks" {
     5,"Addo, Nii",,,,
 
     """
+}
+
+test "marks.csv begins with a byte-order mark and keeps names as typed, and the review has no mark" {
+  run_as_written()
+  Stdin.after(1s, "ab\rƐsi\rab\r=Kofi\rac{ctrl_e}{ctrl_q}")
+  expect main() == 0
+  marks = io.read("quiz/marks.csv")
+  expect marks[..3] == [0xef, 0xbb, 0xbf]
+  expect marks[3..].utf8()
+    == "Row,Pupil,Mark,Out of,Percent,Position\n1,Ɛsi,2,2,100,1\n2,=Kofi,1,2,50,2\n"
+  expect io.read("quiz/review.txt").starts_with("Exam")
 }
 
 test "a correction is saved, and the next run lists and exports its marks to correct" {

@@ -4,6 +4,9 @@ import ./analysis { counted_pupils }
 import ./sheet { Sheet, highest_mark, mark }
 import ./wording
 
+// Without this, a spreadsheet that opens the file by a double click garbles Ɛ and ɔ.
+const byte_order_mark = "\u{feff}"
+
 pub fn write(sheet: Sheet) -> Text {
   out_of = highest_mark(sheet.questions)
   class_marks = counted_pupils(sheet).map(pupil => mark(sheet.questions, pupil.answers))
@@ -23,5 +26,5 @@ pub fn write(sheet: Sheet) -> Text {
     file.write_row(["{row + 1}", pupil.name, "{earned}", "{out_of}", percent, "{position}"])
   }
 
-  file.take_text()
+  byte_order_mark + file.take_text()
 }

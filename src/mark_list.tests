@@ -1,8 +1,8 @@
 import ./examples { likely_class, model_mark, sample_class, sheet_of }
 import ./sheet { Question }
 
-test "a test with no pupils has just the header" {
-  expect write(Sheet.new()) == "Row,Pupil,Mark,Out of,Percent,Position\n"
+test "a test with no pupils has just the byte-order mark and the header" {
+  expect write(Sheet.new()) == "\u{feff}Row,Pupil,Mark,Out of,Percent,Position\n"
 }
 
 test "only a name with a comma or a double quote is quoted" {
