@@ -72,6 +72,17 @@ marks.csv has a line for each pupil, with today's mark, under `Row,Pupil,Mark,Ou
 
 Names are written just as they were typed, so **a spreadsheet may take a name that begins with `=`, `+`, `-` or `@` for a formula.**
 
+## The catch-up group
+After the marks to correct, the review names up to eight pupils to take aside and teach again. They have full rows and under half marks, by today's mark. Exactly half isn't under half. They're listed in row order:
+
+     2  Nii Boateng       2/11
+    10  Kwame Agyei       2/11
+    ...
+    31  Fuseini Boateng   3/11
+    7 more pupils are under half marks.
+
+If more than eight are under half marks, the places go to the lowest marks, and the last line counts the rest. Pupils with equal marks are never parted, so a tie that doesn't fit is left out whole. The group may then have fewer than eight, or nobody if nine share the lowest mark. The section says "None." only if nobody is under half marks.
+
 ## What's proved
 **Marks**
 - A pupil's mark is the number of questions, not withdrawn, where they chose the key or the second answer. The test is out of what a pupil who chose every key would get, and no mark is above that.

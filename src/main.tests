@@ -18,6 +18,9 @@ const ctrl_f = "\x06"
 const ctrl_k = "\x0b"
 const ctrl_l = "\x0c"
 const ctrl_q = "\x11"
+const ctrl_w = "\x17"
+const left = "\x1b[D"
+const right = "\x1b[C"
 const f1 = "\x1bOP"
 
 test "Ctrl-Q saves and quits, the terminal is put back, and the next run carries on" {
@@ -142,6 +145,7 @@ test "marks.csv begins with a byte-order mark and keeps names as typed, and the 
   expect marks[3..].utf8()
     == "Row,Pupil,Mark,Out of,Percent,Position\n1,Ɛsi,2,2,100,1\n2,=Kofi,1,2,50,2\n"
   expect io.read("quiz/review.txt").starts_with("Exam")
+  expect catch_up_section() == ["None."]
 }
 
 test "a correction is saved, and the next run lists and exports its marks to correct" {
@@ -158,6 +162,76 @@ test "a correction is saved, and the next run lists and exports its marks to cor
   expect lines.has("Q4's key was corrected from D to A.")
   expect lines.count(line => line.ends_with("/12 Q4 +1") or line.ends_with("/12 Q4 -1")) == 24
   expect lines.has("8 Efua Ansah 10/12 to 9/12 Q4 -1")
+}
+
+// The lines under "Catch-up group" in the exported review.
+fn catch_up_section() -> List<Text> {
+  exported = io.read_text("quiz/review.txt")
+  rest = exported.cut_text("\nCatch-up group\n--------------\n").1 else panic("it's missing")
+  rest.cut_text("\n\n").0.lines().map(line => squeezed(line))
+}
+
+// Runs the program, types the keys and exports.
+fn catch_up_after(keys: Str) -> List<Text> {
+  Stdin.after(1s, "{keys}{ctrl_e}{ctrl_q}")
+  expect main() == 0
+  catch_up_section()
+}
+
+test "the sample class's catch-up group follows a corrected key, and then a withdrawal" {
+  run_as_written()
+  io.make_folders("quiz")
+  storage.save("quiz", sample_class())
+  expect catch_up_after("{ctrl_f}{ctrl_f}{ctrl_k}a") == [
+    "2 Nii Boateng 3/12",
+    "10 Kwame Agyei 3/12",
+    "18 Dzifa Tetteh 5/12",
+    "23 Issah Asante 5/12",
+    "25 Selorm Agbeko 3/12",
+    "26 Kwesi Agbeko 5/12",
+    "27 Fuseini Alhassan 4/12",
+    "31 Fuseini Boateng 4/12",
+  ]
+
+  // The first flag is on Q2.
+  expect catch_up_after(ctrl_f + ctrl_w) == [
+    "2 Nii Boateng 2/11",
+    "10 Kwame Agyei 2/11",
+    "18 Dzifa Tetteh 4/11",
+    "23 Issah Asante 4/11",
+    "25 Selorm Agbeko 2/11",
+    "26 Kwesi Agbeko 4/11",
+    "27 Fuseini Alhassan 3/11",
+    "31 Fuseini Boateng 3/11",
+    "7 more pupils are under half marks.",
+  ]
+}
+
+test "the catch-up group has only full rows under half marks, and nobody if the test is out of 0" {
+  run_as_written()
+  rows = "Ama\rabcdab\rKofi\rab----\rEsi\ra-----\rYaw\rabc---\r\r------\rAbena\rba"
+  expect catch_up_after("abcdab\r{rows}") == ["2 Kofi 2/6", "3 Esi 1/6", "5 0/6"]
+
+  // Each run opens at Abena's Q3.
+  expect catch_up_after(right + (right + ctrl_w).repeat(2)) == ["3 Esi 1/4", "5 0/4"]
+  expect catch_up_after(right + ctrl_w + (left + ctrl_w).repeat(3)) == ["None."]
+  expect storage.load("quiz").questions.all(question => question.is_withdrawn)
+}
+
+test "with nine under half marks, the catch-up group's places go to the lowest eight" {
+  run_as_written()
+  rows = [1, 2, 0, 6, 1, 1, 0, 1, 0, 1].map(marks => "\r\r" + "abcdab"[..marks].pad_end(6, '-'))
+  expect catch_up_after("abcdab" + rows.join("")) == [
+    "1 1/6",
+    "3 0/6",
+    "5 1/6",
+    "6 1/6",
+    "7 0/6",
+    "8 1/6",
+    "9 0/6",
+    "10 1/6",
+    "1 more pupil is under half marks.",
+  ]
 }
 
 test "a doubted key is still as it was after it's been opened, visited, exported and left alone" {

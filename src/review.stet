@@ -1,6 +1,7 @@
 // The review that's exported: plain text, to print or to hand to a tutor.
 import unicode
 import ./analysis { Item }
+import ./catch_up
 import ./marks_to_correct
 import ./sheet { Answer, Question, Sheet, before_rulings, highest_mark, mark }
 import ./wording
@@ -18,6 +19,7 @@ pub fn write(test_name: Str, sheet: Sheet) -> Text {
     heading("Questions to look at") + flagged(items),
     heading("Rulings") + rulings(sheet.questions),
     heading(marks_to_correct.title) + joined(marks_to_correct.lines(sheet, line_width)),
+    heading(catch_up.title) + or_none(catch_up.write(sheet)),
   ]
 
   answers = wording.listed_answers(sheet)

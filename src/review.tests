@@ -28,6 +28,10 @@ test "the review has the flags, the rulings, each question's counts and the mark
     5 0/2 to 1/1 Q1 +1
     This list left out 1 unfinished row.
 
+    Catch-up group
+    --------------
+    None.
+
     Q1, key A+C
     -----------
                      Class  Strongest  Weakest
