@@ -103,6 +103,12 @@ The proofs stop at the functions that give a mark and the list's entries. That t
 
 The proofs stop at the counts and the verdict. Putting them into words, and under the right question, is only tested.
 
+**The catch-up group**
+- It never has more than eight pupils, and everyone in it has a full row and under half marks. They're in row order, each with today's mark, and the number left over is just the others who are under half marks.
+- Nobody under half marks is passed over for a pupil with the same mark or a higher one. Such a pupil is left out only if more than eight full rows have that mark or less.
+
+The proofs stop at choosing the group. Writing it in the review, with the right names and last line, is only tested.
+
 **The key**
 - Apart from undo and redo, an action leaves every key, correction, second answer and withdrawal as it was, except in these cases:
   - A letter in the key row sets that question's key, unless it has been corrected, and drops its second answer if that's the same letter. After the last key, it adds a question.

@@ -1,6 +1,6 @@
 // Which pupils to take aside and teach again: those with the lowest marks under half.
 import unicode
-import ./sheet { Sheet, highest_mark, mark }
+import ./sheet { Sheet, highest_mark, mark, marks_earned }
 
 pub const title = "Catch-up group"
 
@@ -13,6 +13,21 @@ data Candidate { row: Size, mark: Size }
 data Group { members: List<Candidate>, left_out: Size }
 
 fn candidates(sheet: Sheet) -> List<Candidate> {
+  claim every candidate in result {
+    is_under_half(sheet, candidate.row) and candidate.mark == mark_in(sheet, candidate.row)
+  }
+
+  claim every row in 0..sheet.pupils.size {
+    if is_under_half(sheet, row) { lists(result, row) }
+  }
+
+  claim is_in_row_order(result)
+  claim every highest: Int {
+    result.count(candidate => candidate.mark <= highest) == count_up_to(sheet, highest)
+  }
+
+  claim result.size == range_list(0, sheet.pupils.size).count(row => is_under_half(sheet, row))
+
   out_of = highest_mark(sheet.questions)
   var found = List<Candidate>()
   for row, pupil in sheet.pupils {
@@ -26,14 +41,41 @@ fn candidates(sheet: Sheet) -> List<Candidate> {
 
 // Pupils with equal marks are never parted, so a tie that doesn't fit is left out whole.
 fn choose(sheet: Sheet) -> Group {
-  under_half = candidates(sheet)
-  lowest_first = under_half.map(candidate => candidate.mark).sorted()
-  members = match lowest_first.get(places) {
-    some(first_without_place) =>
-      under_half.filter(candidate => candidate.mark < first_without_place)
-    none => under_half
+  claim result.members.size <= 8
+  claim every member in result.members {
+    is_under_half(sheet, member.row) and member.mark == mark_in(sheet, member.row)
   }
 
+  claim is_in_row_order(result.members)
+  claim result.members.size + result.left_out
+    == range_list(0, sheet.pupils.size).count(row => is_under_half(sheet, row))
+
+  // Nobody is passed over for a pupil with the same mark or a higher one.
+  claim every row in 0..sheet.pupils.size {
+    if is_under_half(sheet, row) and not lists(result.members, row) {
+      every member in result.members { member.mark < mark_in(sheet, row) }
+    }
+  }
+
+  // Nobody is left out who would fit, along with all who did no better.
+  claim every row in 0..sheet.pupils.size {
+    if is_under_half(sheet, row) and not lists(result.members, row) {
+      count_up_to(sheet, mark_in(sheet, row)) > 8
+    }
+  }
+
+  under_half = candidates(sheet)
+  if under_half.size <= places { return Group { members: under_half, left_out: 0 } }
+
+  // Find the lowest mark whose pupils don't all fit.
+  var cut = 0
+  while under_half.count(candidate => candidate.mark <= cut) <= places {
+    invariant under_half.count(candidate => candidate.mark < cut) <= places
+
+    cut += 1
+  }
+
+  members = under_half.filter(candidate => candidate.mark < cut)
   Group { members, left_out: under_half.size - members.size }
 }
 
@@ -52,4 +94,32 @@ pub fn write(sheet: Sheet) -> Text {
   }
 
   text
+}
+
+spec fn mark_in(sheet: Sheet, row: Int) -> Int {
+  pupil = sheet.pupils.get(row) else return 0
+  marks_earned(sheet.questions, pupil.answers)
+}
+
+// The row is full, and has under half marks.
+spec fn is_under_half(sheet: Sheet, row: Int) -> Bool {
+  pupil = sheet.pupils.get(row) else return false
+  not pupil.answers.has(:untyped)
+    and 2 * mark_in(sheet, row) < sheet.questions.count(question => not question.is_withdrawn)
+}
+
+// How many of those under half marks have this mark or less.
+spec fn count_up_to(sheet: Sheet, highest: Int) -> Int {
+  range_list(0, sheet.pupils.size)
+    .count(row => is_under_half(sheet, row) and mark_in(sheet, row) <= highest)
+}
+
+spec fn lists(listed: [Candidate], row: Int) -> Bool {
+  listed.any(candidate => candidate.row == row)
+}
+
+spec fn is_in_row_order(listed: [Candidate]) -> Bool {
+  every later in 0..listed.size {
+    every earlier in 0..later { listed[earlier].row < listed[later].row }
+  }
 }
