@@ -58,6 +58,16 @@ def type_text(text):
         data = data[os.write(keyboard, data):]
 
 
+def check_catch_up(marks, out_of):
+    under_half = [(n, mark) for n, mark in enumerate(marks) if mark < out_of / 2]
+    cut = sorted(mark for _, mark in under_half)[8]
+    lines = [f"{n + 1} P{n} {mark}/{out_of}" for n, mark in under_half if mark < cut]
+    lines.append(f"{len(under_half) - len(lines)} more pupils are under half marks.")
+    with open("year/review.txt") as file:
+        section = file.read().split("Catch-up group\n--------------\n")[1].split("\n\n")[0]
+    assert [" ".join(line.split()) for line in section.splitlines()] == lines
+
+
 read_until(b"Key")
 started = time.monotonic()
 keys = "".join(f"P{n}\r{''.join(rows[n])}\r" for n in range(ALREADY_SAVED, PUPILS))
@@ -70,6 +80,7 @@ with open("year/review.txt") as file:
 assert set(re.findall(r"^Q(\d+) Check the key", review, re.M)) == {str(MISKEYED + 1)}
 marks = [int(mark) for mark in re.findall(rf"^ *\d+  P\d+ +(\d+)/{QUESTIONS} ", review, re.M)]
 assert marks == [sum(given == right for given, right in zip(row, key)) for row in rows]
+check_catch_up(marks, QUESTIONS)
 
 RIGHT, HOME, END, DOWN = "\x1b[C", "\x1b[H", "\x1b[F", "\x1b[B"
 rulings = "".join(
@@ -91,7 +102,9 @@ for n, row in enumerate(rows):
 with open("year/review.txt") as file:
     listed = file.read().split(f"not {QUESTIONS}.\n")[1].split("\n\n")[0]
 assert listed.split() == " ".join(entries).split()
-with open("year/marks.csv", newline="") as file:
+check_catch_up(now, 1)
+with open("year/marks.csv", newline="", encoding="utf-8") as file:
+    assert file.read(1) == "\ufeff"
     assert list(csv.reader(file))[1:] == [
         [str(cell) for cell in (n + 1, f"P{n}", mark, 1, mark * 100, 1 if mark else 1 + sum(now))]
         for n, mark in enumerate(now)
