@@ -104,8 +104,10 @@ The proofs stop at the functions that give a mark and the list's entries. That t
 The proofs stop at the counts and the verdict. Putting them into words, and under the right question, is only tested.
 
 **The catch-up group**
-- It never has more than eight pupils, and everyone in it has a full row and under half marks. They're in row order, each with today's mark, and the number left over is just the others who are under half marks.
-- Nobody under half marks is passed over for a pupil with the same mark or a higher one. Such a pupil is left out only if more than eight full rows have that mark or less.
+- It never has more than eight pupils, and everyone in it has a full row and under half marks.
+- They're in row order, each with today's mark. The number left over counts every other full row that's under half marks.
+- Nobody with a full row is passed over for a pupil with the same mark or a higher one.
+- A full row that's under half marks is left out only if more than eight full rows have its mark or less. A large tie can still leave the group empty.
 
 The proofs stop at choosing the group. Writing it in the review, with the right names and last line, is only tested.
 
@@ -113,24 +115,28 @@ The proofs stop at choosing the group. Writing it in the review, with the right 
 - Apart from undo and redo, an action leaves every key, correction, second answer and withdrawal as it was, except in these cases:
   - A letter in the key row sets that question's key, unless it has been corrected, and drops its second answer if that's the same letter. After the last key, it adds a question.
   - Ctrl-D on a key removes that question. Backspace after the last key removes it if no answer has been typed for it.
-  - Straight after Ctrl-K, a letter becomes the key of the cursor's question, and drops its second answer if that's the same letter. The question remembers its first key, unless that's the letter.
-  - Straight after Ctrl-A, a letter gives the cursor's question a second answer if it has none, and Backspace or Delete drops it.
+  - While Ctrl-K is waiting, a letter becomes the key of the cursor's question, and drops its second answer if that's the same letter. The question remembers its first key, unless that's the letter.
+  - While Ctrl-A is waiting, a letter gives the cursor's question a second answer if it has none, and Backspace or Delete drops it.
   - Ctrl-W withdraws or restores the cursor's question.
 - Moving about, going to a flag, saving and exporting leave the whole sheet as it was.
-- The program starts from the sheet that it read. Edits are made only by the handler for keys, which does at most the one action of the key that it's given.
+- The program starts from the sheet that it read. Only a key press edits it, and each does one action at most.
 
-That this handler is given just the keys that were pressed is only tested.
+That the program acts on just the keys that were pressed is only tested, and so is that Ctrl-A and Ctrl-K do start waiting. They wait only in a question's column: anywhere else they're refused, and the next key is ordinary typing. The wait ends at the next key that the grid uses, so opening and closing the help doesn't cancel it.
 
 **Your work**
-- In a pupil's row, or the spare one, a letter or a blank goes into the cursor's cell, Delete empties it, Backspace empties the one before, and Ctrl-D removes that row. Apart from undo and redo, no other answer changes there, and a name changes only when the cursor is on it. The key straight after Ctrl-A or Ctrl-K changes no pupil, and doesn't move the cursor.
-- Every edit can be undone. Undo goes back through exactly the sheets that there were, and redo forward again.
+- In a pupil's row, or the spare one, a letter or a blank goes into the cursor's cell, Delete empties it, Backspace empties the one before, and Ctrl-D removes that row. Apart from undo and redo, no other answer changes there, and a name changes only when the cursor is on it.
+- While Ctrl-A or Ctrl-K is waiting, no key changes a pupil or moves the cursor.
+- Every edit can be undone until you quit. Undo goes back through exactly the sheets that there were, and redo forward again.
 - A save writes the sheet as it is then, in text that reads back as that sheet. Answers are saved only after the folder has been locked and read.
 - Each save reads the file first, and goes ahead only if it finds no answers there, or a sheet that this run opened with or has tried to save. A change in the instant between that read and the write would still be lost.
-- A failed autosave is recorded as a problem to show, and the sheet no longer counts as saved. However the screen closes, short of a kill or a panic outside it, a sheet that doesn't count as saved is then saved or printed.
+- If there's an edit that hasn't been saved when the program ends, or the last save failed, the sheet is saved then, or else printed. A kill or a crash can prevent that.
+- A save that fails while you work is recorded as a problem for the screen to show.
+
+The proofs don't cover what happens to answers.json after the last save. **If something else deletes or replaces it, and you quit without another edit, your work is lost with no warning** (see REVIEWS.md).
 
 ## What's only tested
 - **The screen, the review and marks.csv,** by examples and on generated classes of up to 40 pupils. That includes percentages, positions, averages and "2 up, 0 down", that warnings show on every page, and that findings, hints, the line of keys, the help and the marks to correct fit a narrow window.
-- **The rest of typing:** that each key does give its action, that no character opens the help from a pupil's row, that nothing typed in the marks to correct changes the sheet, how a name is spelt, and where the cursor goes.
+- **The rest of typing:** that each key does give its action, that no character opens the help from a pupil's row, that nothing typed in the marks to correct changes the sheet, how a name is spelt, and where the cursor goes. So is that the pupils keep their other answers when you add or remove a question, or mend a key.
 - **Saving:** that it happens in time and to the right file, that a failure is shown, and that a damaged file is left alone. The tests use a full or failing disk, crashes, power cuts, signals, two copies open at once, and a file that's replaced during a run.
 - **Size:** test/large.py runs 500 pupils and 60 questions through the built program.
 
