@@ -3,7 +3,7 @@ import json
 import random
 import ./sheet { Answer, Choice, Pupil, Question, Sheet, choices }
 
-const sample_file: [u8] = embed "../sample/answers.json"
+pub const sample_file: [u8] = embed "../sample/answers.json"
 
 // Reads letters, with - for a blank and . for a cell that isn't typed.
 pub fn answers_of(letters: Str) -> List<Answer> {

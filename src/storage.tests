@@ -3,8 +3,9 @@ import server/scenarios {
   HostProcess, becomes_true, power_loss, read_file, remove_file, set_disk_fault, start_command,
   wait, write_file,
 }
-import ./examples { sheet_of }
+import ./examples { sample_file, sheet_of }
 import ./main
+import ./sheet { Pupil }
 
 fn open_quiz() -> HostProcess {
   program = start_command("quiz", has_terminal: true)
@@ -101,6 +102,55 @@ test "another test's answers that take this one's place aren't saved over" with 
     program.type_text("\x11")
     expect program.wait_for_exit(1s) == 1 and read_file("quiz/answers.json") == other
     expect program.terminal_output().contains(encode(sheet_of("ABC", [])))
+  })
+}
+
+// Types the key and Ama's row, and waits until they've been saved.
+fn open_with_ama() -> HostProcess {
+  program = open_quiz()
+  program.type_text("abcd\rAma\rabcd\r")
+  wait(1s)
+  program
+}
+
+fn ama_saved() -> Text {
+  var sheet = sheet_of("ABCD", [])
+  _ = sheet.apply(:insert_pupil(0, Pupil { name: "Ama", answers: [:a, :b, :c, :d] }))
+  encode(sheet)
+}
+
+test "answers that were deleted are saved again on leaving, with no new edit" with scenarios {
+  scenarios.run(main.main, autostart: false, () => {
+    program = open_with_ama()
+    remove_file("quiz/answers.json")
+    program.type_text("\x11")
+    expect program.wait_for_exit(1s) == 0 and read_file("quiz/answers.json") == ama_saved()
+
+    reopened = open_quiz()
+    expect reopened.terminal_output().contains("4/4")
+    remove_file("quiz/answers.json")
+    reopened.type_text("\x11")
+    expect reopened.wait_for_exit(1s) == 0 and read_file("quiz/answers.json") == ama_saved()
+  })
+}
+
+test "answers that were replaced are printed on leaving, with no new edit" with scenarios {
+  scenarios.run(main.main, autostart: false, () => {
+    program = open_with_ama()
+    write_file("quiz/answers.json", sample_file)
+    program.type_text("\x11")
+    expect program.wait_for_exit(1s) == 1 and program.terminal_output().contains(ama_saved())
+    expect read_file("quiz/answers.json") == sample_file.utf8()
+  })
+}
+
+test "answers whose folder was deleted are printed on leaving, with no new edit" with scenarios {
+  scenarios.run(main.main, autostart: false, () => {
+    program = open_with_ama()
+    io.remove_tree("quiz")
+    expect read_file("quiz/answers.json") is none
+    program.type_text("\x11")
+    expect program.wait_for_exit(1s) == 1 and program.terminal_output().contains(ama_saved())
   })
 }
 
