@@ -111,6 +111,11 @@ fn save_or_print(folder: Path, edit state: State) {
   claim if succeeds { state.file.holds == state.screen.app.sheet } else { Console.print called }
   claim before Console.print(text) { json.spells(text, old state.screen.app.sheet) }
 
+  // Whatever became of the file earlier, the sheet has just been found in it, saved or printed.
+  claim (last storage.load returned found and found == state.screen.app.sheet)
+    or (last storage.save(_, written) returned _ and written == state.screen.app.sheet)
+    or Console.print called
+
   state.file.update(folder, state.screen.app.sheet) catch e {
     Console.print(storage.encode(state.screen.app.sheet))
     fail Problem {

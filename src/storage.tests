@@ -166,44 +166,78 @@ type Happening =
 type FewCalls = Int where 0 <= it <= 8
 type Happenings = List<Happening> where it.size <= 12
 
+// Returns how many keys the sheet then has, and what's in the file if that's somebody else's.
+fn live_through(program: HostProcess, happenings: [Happening]) -> (Int, Text?) {
+  var keys = 0, theirs: Text? = none
+  for happening in happenings {
+    match happening {
+      :add_key => {
+        program.type_text("a")
+        keys += 1
+      }
+      :undo => {
+        program.type_text("\x1a")
+        keys = max(keys - 1, 0)
+      }
+      :pause => wait(1s)
+      :disk_fails(calls) => set_disk_fault(:error_after(calls), optional: true)
+      :disk_recovers => set_disk_fault(:ok)
+      :file_is_replaced(is_valid) => {
+        contents = if is_valid { encode(sheet_of("DD", ["DC"])) } else { "shopping list" }
+        write_file("quiz/answers.json", contents)
+        theirs = contents
+      }
+      :file_is_removed => {
+        remove_file("quiz/answers.json")
+        theirs = none
+      }
+    }
+
+    wait(300ms)
+  }
+
+  set_disk_fault(:ok)
+  (keys, theirs)
+}
+
 test "whatever happens to the file, a run saves over its own work and nobody else's" (
   happenings: Happenings,
 ) with scenarios {
   scenarios.run(main.main, autostart: false, () => {
     program = open_quiz()
-    var keys = 0, theirs: Text? = none
-    for happening in happenings {
-      match happening {
-        :add_key => {
-          program.type_text("a")
-          keys += 1
-        }
-        :undo => {
-          program.type_text("\x1a")
-          keys = max(keys - 1, 0)
-        }
-        :pause => wait(1s)
-        :disk_fails(calls) => set_disk_fault(:error_after(calls), optional: true)
-        :disk_recovers => set_disk_fault(:ok)
-        :file_is_replaced(is_valid) => {
-          contents = if is_valid { encode(sheet_of("DD", ["DC"])) } else { "shopping list" }
-          write_file("quiz/answers.json", contents)
-          theirs = contents
-        }
-        :file_is_removed => {
-          remove_file("quiz/answers.json")
-          theirs = none
-        }
-      }
-
-      wait(300ms)
-    }
-
-    set_disk_fault(:ok)
+    (keys, theirs) = live_through(program, happenings)
     program.type_text("b\x11")
     mine = encode(sheet_of("A".repeat(keys) + "B", []))
     expect program.wait_for_exit(1s) == if theirs is none { 0 } else { 1 }
     expect read_file("quiz/answers.json") == (theirs else mine)
     expect theirs is none or program.terminal_output().contains(mine)
+  })
+}
+
+table Exit | code: Int | failed_code: Int {
+  ctrl_q   | 0         | 1
+  ctrl_c   | 130       | 1
+  sigterm  | 143       | 143
+}
+
+test "whatever happened to the file, on leaving the sheet is in the folder or else printed" (
+  happenings: Happenings,
+  exit: Exit,
+) with scenarios {
+  scenarios.run(main.main, autostart: false, () => {
+    program = open_quiz()
+    (keys, theirs) = live_through(program, happenings)
+    match exit {
+      :ctrl_q => program.type_text("\x11")
+      :ctrl_c => program.type_text("\x03")
+      :sigterm => program.signal(:term)
+    }
+
+    mine = encode(sheet_of("A".repeat(keys), []))
+    expect program.wait_for_exit(1s) == if theirs is none { exit.code } else { exit.failed_code }
+    expect program.terminal_output().contains(mine) == (theirs is not none)
+
+    // A folder with no answers.json opens as an empty sheet.
+    expect (read_file("quiz/answers.json") else encode(Sheet.new())) == (theirs else mine)
   })
 }
