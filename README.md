@@ -26,7 +26,7 @@ Could A be correct? Ctrl-K corrects the key.
     stet build
     tmp/main form2-science
 
-Each test has a folder, which is made if it's new. The answers are saved there as you type, in answers.json. To try the made-up class above:
+Each test has a folder, which is made if it's new. The answers are saved there as you type, in answers.json. If that has been deleted by the time you quit, it's saved again. If it can't be saved, or another test's has taken its place, your sheet is printed for you to copy. To try the made-up class above:
 
     cp -r sample practice
     tmp/main practice
@@ -129,15 +129,13 @@ That the program acts on just the keys that were pressed is only tested, and so 
 - Every edit can be undone until you quit. Undo goes back through exactly the sheets that there were, and redo forward again.
 - A save writes the sheet as it is then, in text that reads back as that sheet. Answers are saved only after the folder has been locked and read.
 - Each save reads the file first, and goes ahead only if it finds no answers there, or a sheet that this run opened with or has tried to save. A change in the instant between that read and the write would still be lost.
-- If there's an edit that hasn't been saved when the program ends, or the last save failed, the sheet is saved then, or else printed. A kill or a crash can prevent that.
+- When the program ends, it finds the sheet in answers.json, or saves it, or else prints it, whatever happened to the file earlier. It saves only if it has just found something else there. A kill or a crash can prevent all that.
 - A save that fails while you work is recorded as a problem for the screen to show.
-
-The proofs don't cover what happens to answers.json after the last save. **If something else deletes or replaces it, and you quit without another edit, your work is lost with no warning** (see REVIEWS.md).
 
 ## What's only tested
 - **The screen, the review and marks.csv,** by examples and on generated classes of up to 40 pupils. That includes percentages, positions, averages and "2 up, 0 down", that warnings show on every page, and that findings, hints, the line of keys, the help and the marks to correct fit a narrow window.
 - **The rest of typing:** that each key does give its action, that no character opens the help from a pupil's row, that nothing typed in the marks to correct changes the sheet, how a name is spelt, and where the cursor goes. So is that the pupils keep their other answers when you add or remove a question, or mend a key.
-- **Saving:** that it happens in time and to the right file, that a failure is shown, and that a damaged file is left alone. The tests use a full or failing disk, crashes, power cuts, signals, two copies open at once, and a file that's replaced during a run.
+- **Saving:** that it happens in time and to the right file, that a failure is shown, and that a damaged file is left alone. The tests use a full or failing disk, crashes, power cuts, signals, two copies open at once, and a file that's replaced or deleted during a run.
 - **Size:** test/large.py runs 500 pupils and 60 questions through the built program.
 
 ## What's checked as it runs

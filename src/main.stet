@@ -29,6 +29,7 @@ claim never uses files except [
   storage.lock,
   storage.load,
   storage.save,
+  storage.sync,
   storage.export_review,
   storage.export_marks,
 ]
@@ -116,7 +117,7 @@ fn save_or_print(folder: Path, edit state: State) {
     or (last storage.save(_, written) returned _ and written == state.screen.app.sheet)
     or Console.print called
 
-  state.file.update(folder, state.screen.app.sheet) catch e {
+  state.file.finish(folder, state.screen.app.sheet) catch e {
     Console.print(storage.encode(state.screen.app.sheet))
     fail Problem {
       message: "can't save the answers, so they're printed above, to copy into an answers.json: {e.message}",

@@ -69,6 +69,24 @@ pub fn AnswersFile.update(edit self, folder: Path, sheet: Sheet) {
   self = AnswersFile { holds: sheet, ours: [sheet] }
 }
 
+// The last save of a run. It looks at the file, which may have gone or changed since it was saved.
+pub fn AnswersFile.finish(edit self, folder: Path, sheet: Sheet) {
+  // A file that has the sheet isn't rewritten, and nor is an empty sheet written in a new folder.
+  claim before save(_, _) {
+    any load returned found { found != sheet }
+  }
+
+  was_saved = @holds.take() == sheet
+  if load(folder) != sheet { return @update(folder, sheet) }
+
+  // A save that failed may have put the file there, and yet a power cut could still take it away.
+  if not was_saved {
+    sync(folder) catch e { fail Problem { message: "{e.unquoted()}" } }
+  }
+
+  self = AnswersFile { holds: sheet, ours: [sheet] }
+}
+
 spec fn AnswersFile.may_replace(self, found: Sheet, sheet: Sheet) -> Bool {
   @ours.has(found) or found == sheet or (found.questions.is_empty() and found.pupils.is_empty())
 }
@@ -100,6 +118,8 @@ pub fn save(folder: Path, sheet: Sheet) {
 
   io.save("{folder}/answers.json", encode(sheet))
 }
+
+pub fn sync(folder: Path) { io.sync(folder) }
 
 pub fn encode(sheet: Sheet) -> Text {
   claim json.try_decode<Sheet>(result) == sheet

@@ -154,6 +154,48 @@ test "answers whose folder was deleted are printed on leaving, with no new edit"
   })
 }
 
+test "leaving doesn't rewrite a file that has the sheet, even after a save has failed"
+    with scenarios {
+  scenarios.run(main.main, autostart: false, () => {
+    // A save wouldn't write the spaces.
+    contents = "  {ama_saved()}"
+    write_file("quiz/answers.json", contents)
+    program = open_quiz()
+    if each(false, true) {
+      set_disk_fault(:full)
+      program.type_text("K")
+      expect becomes_true(1s, () => program.terminal_output().contains("NOT SAVED"))
+      program.type_text("\x1a")
+    }
+
+    program.type_text("\x11")
+    expect program.wait_for_exit(1s) == 0 and read_file("quiz/answers.json") == contents
+  })
+}
+
+test "leaving an empty new test writes nothing" with scenarios {
+  scenarios.run(main.main, autostart: false, () => {
+    program = open_quiz()
+    program.type_text("\x11")
+    expect program.wait_for_exit(1s) == 0 and io.list_names("quiz").is_empty()
+  })
+}
+
+test "leaving just after a save has failed at any step loses nothing to a power cut"
+    with scenarios {
+  scenarios.run(main.main, autostart: false, () => {
+    program = open_with_ama()
+    set_disk_fault(:error_after(each(0..=8)), optional: true)
+    program.type_text("\x1b[A\x04")
+    wait(700ms)
+    set_disk_fault(:ok)
+    program.type_text("\x11")
+    expect program.wait_for_exit(1s) == 0
+    power_loss()
+    expect read_file("quiz/answers.json") == encode(sheet_of("ABCD", []))
+  })
+}
+
 type Happening =
   | add_key
   | undo
