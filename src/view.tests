@@ -25,6 +25,15 @@ fn frame_after(take sheet: Sheet, keys: Str) -> tui.Frame {
   render(edit session, edit screen)
 }
 
+// The sheet that typing these keys into a new test leaves.
+fn typed_sheet(keys: Str) -> Sheet {
+  var screen = Screen { app: App.new(Sheet.new()) }, session = ui.Session.new((80, 24))
+  _ = render(edit session, edit screen)
+  session.send_keys(keys, uses_alt: false)
+  _ = render(edit session, edit screen)
+  screen.app.sheet
+}
+
 // The lines on the screen, with each run of spaces made one.
 fn lines_after(take sheet: Sheet, keys: Str) -> List<Text> {
   frame_after(sheet, keys).text().lines().map(line => squeezed(line))
@@ -38,6 +47,26 @@ test "the grid shows the key, the answers with wrong ones in lower case, and the
   lines = lines_after(Sheet.new(), "abc\rAma\rad \rKofi\ra")
   expect lines[1..3] == ["Q1 Q2 Q3", "Key A B C _ Mark"]
   expect lines[4..7] == ["1 Ama A d - 1/3", "2 Kofi A · · 2 to type", "3 (next pupil) · · ·"]
+}
+
+test "after an absent pupil, a reopened sheet takes the next pupils in new rows" {
+  sheet = typed_sheet("abcd\rAma\rabcd\rKofi\r\rEsi\rabcd\rYaw\rabcd\r")
+  expect lines_after(sheet, "Abena\rabcd\rBaaba\rabcd\r")[4..11] == [
+    "1 Ama A B C D 4/4",
+    "2 Kofi · · · · 4 to type",
+    "3 Esi A B C D 4/4",
+    "4 Yaw A B C D 4/4",
+    "5 Abena A B C D 4/4",
+    "6 Baaba A B C D 4/4",
+    "7 _ · · · ·",
+  ]
+}
+
+test "a sheet reopens in the half-typed row at the end, and not in an earlier one" {
+  sheet = typed_sheet("abcd\rAma\rabcd\rKofi\rab\rEsi\rabcd\rYaw\rab")
+  expect App.new(sheet).place() == :answer(3, 2)
+  expect lines_after(sheet, "cd")[5..8]
+    == ["2 Kofi A B · · 2 to type", "3 Esi A B C D 4/4", "4 Yaw A B C D 4/4"]
 }
 
 test "the key row stays in view as the pupils and questions scroll" {
