@@ -74,6 +74,19 @@ pub type App {
 pub fn App.new(take sheet: Sheet) -> App {
   claim result.sheet == old sheet and result.prompt is none
 
+  // Typing only moves on, so from here it can't spoil a full row.
+  claim every row, _ in result.sheet.pupils {
+    if is_full(result.sheet, row) { row < result.cursor.row }
+  }
+
+  // And it skips no cell that's still to type below them.
+  claim if result.sheet.questions.is_empty() {
+    result.cursor == Cursor { row: key_row, column: 0 }
+  } else {
+    (result.cursor.row == 0 or is_full(result.sheet, result.cursor.row - 1))
+      and is_first_to_type_in_row(result.sheet, result.cursor)
+  }
+
   if sheet.questions.is_empty() {
     return App { sheet, cursor: Cursor { row: key_row, column: 0 } }
   }

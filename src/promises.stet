@@ -1,6 +1,20 @@
-// What the claims on App.perform mean. None of this is built, and it calls none of the code that it
-// judges.
+// What the claims on App.new and App.perform mean. None of this is built, and it calls none of the
+// code that it judges.
 part of app
+
+// No row is full until the test has a question.
+spec fn is_full(sheet: Sheet, row: Int) -> Bool {
+  pupil = sheet.pupils.get(row) else return false
+  not pupil.answers.is_empty() and every answer in pupil.answers { answer != :untyped }
+}
+
+// The spare row begins with its name, and a pupil's goes on at its first untyped cell.
+spec fn is_first_to_type_in_row(sheet: Sheet, cursor: Cursor) -> Bool {
+  pupil = sheet.pupils.get(cursor.row)
+    else return cursor.row == sheet.pupils.size and cursor.column == name_column
+  pupil.answers.get(cursor.column) == :untyped
+    and every column in 0..cursor.column { pupil.answers.get(column) != :untyped }
+}
 
 // Whether the action asks for a ruling, answers such a prompt, or withdraws or restores a question.
 spec fn is_ruling(app: App, action: Action) -> Bool {
