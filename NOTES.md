@@ -18,6 +18,7 @@
 12. The catch-up group never has more than eight pupils.
 13. Everyone in the catch-up group has a full row and under half marks.
 14. When I quit, my sheet is in the folder or is printed, whatever happened to the file earlier.
+15. A sheet with a full row never reopens on or above one.
 
 ## Other rules that a user would notice
 - The answers are the letters A to E. Any other letter is refused as a slip of the finger.
@@ -40,7 +41,8 @@
 - Typing stops at the end of a row until Enter is pressed, so that a skipped or doubled letter is noticed. Pasted text is refused, and cancels Ctrl-A or Ctrl-K.
 - In a pupil's row, the spare one included, `?` is an ordinary character in the name, and is refused like `x` anywhere else. The line of keys names F1 for help there, and `?` in the key row.
 - A letter after the last key adds a question, which makes every row unfinished until it's filled in.
-- A sheet reopens at its first untyped cell. Undo goes back only to the start of the session.
+- With no full row, a sheet reopens at its first untyped cell. With no questions, it reopens in the key row, even if it has names.
+- Undo goes back only to the start of the session.
 - Work is saved within about half a second. A failed save is shown at the top and tried again, even if the edit has since been undone.
 - On leaving, even with no new edit, the sheet is saved unless answers.json already holds it. An empty new test writes nothing, and a folder that has gone isn't made again. If that save fails or is refused, the sheet is printed and the exit code is 1, or the signal's if one stopped the program.
 - There's no rescue copy outside the test's folder. If saves are failing and the window is closed, the printed sheet goes with it.

@@ -91,7 +91,8 @@ pub fn App.new(take sheet: Sheet) -> App {
     return App { sheet, cursor: Cursor { row: key_row, column: 0 } }
   }
 
-  row = sheet.pupils.find_where(pupil => not pupil.is_finished()) else sheet.pupils.size
+  last_full = sheet.pupils.find_last_where(pupil => pupil.is_finished()) else key_row
+  row = last_full + 1
   column = sheet.pupils.get(row)?.answers.find(:untyped) else name_column
   App { sheet, cursor: Cursor { row, column } }
 }

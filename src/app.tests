@@ -74,6 +74,10 @@ test "a sheet opens where the typing left off" {
   expect App.new(Sheet.new()).place() == :new_question
   expect App.new(sheet_of("AB", ["AB", "C."])).place() == :answer(1, 1)
   expect App.new(sheet_of("AB", ["AB"])).place() == :name(1)
+  expect App.new(sheet_of("AB", ["..", "AB", "..", "C."])).place() == :answer(2, 0)
+  expect App.new(sheet_of("AB", ["C.", ".."])).place() == :answer(0, 1)
+  expect App.new(sheet_of("AB", [])).place() == :name(0)
+  expect App.new(sheet_of("", [""])).place() == :new_question
 }
 
 // The cursor is in question 1, whose key is A.
