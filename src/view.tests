@@ -280,6 +280,25 @@ test "the help fits a usual terminal, and keys typed there don't reach the grid"
 
 const unreadable_answer = "abcdabcd\rAma\rab?"
 
+const too_many = "Row 1 has an answer too many. Check it, then press Esc."
+
+test "after a doubled letter, typing stops and the warning stays until the row is mended" {
+  keys = "abcd\rAma\raabcd\rKofi\rabcd\r"
+  lines = lines_after(Sheet.new(), keys)
+  expect lines[4..6] == ["1 Ama A a b c 1/4", "2 (next pupil) · · · ·"] and lines[22] == too_many
+
+  mended = lines_after(Sheet.new(), keys + "\x7f\x7f\x7fbcd\r")
+  expect mended[4..6] == ["1 Ama A B C D 4/4", "2 _ · · · ·"]
+  expect mended[22] == "Type the pupil's name, if you like, then press Enter."
+}
+
+test "the smallest window has the whole warning about a blank too many, and Esc clears it" {
+  keys = "abcd\rAma\rabcd \r"
+  expect words_after(Sheet.new(), keys, (50, 20)).contains(too_many)
+  words = words_after(Sheet.new(), keys + "\x1b\rKofi\rabcd\r", (50, 20))
+  expect words.contains("1 Ama A B C 4/4 2 Kofi A B C 4/4") and not words.contains("too many")
+}
+
 test "a question mark is refused in an answer's cell, and the next pupil keeps her own row" {
   lines = lines_after(Sheet.new(), unreadable_answer)
   expect lines[4] == "1 Ama A B · · · · · · 6 to type"
