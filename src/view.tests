@@ -299,6 +299,42 @@ test "the smallest window has the whole warning about a blank too many, and Esc 
   expect words.contains("1 Ama A B C 4/4 2 Kofi A B C 4/4") and not words.contains("too many")
 }
 
+type Typing = enter | answer(AnswerKey) | other(Char) | paste(Text)
+type AnswerKey = Int where 0 <= it < 12
+
+fn answer_key(key: AnswerKey) -> Char { "abcdeABCDE -".char_list()[key] }
+
+test "whichever row has an answer too many, no typing hides that or changes anything" (
+  seed: u64,
+  rows_up: u8,
+  extra: AnswerKey,
+  typed_on: List<Typing>,
+) {
+  sheet = likely_class(seed)
+  var screen = Screen { app: App.new(sheet) }, session = ui.Session.new((min_width, min_height))
+  _ = render(edit session, edit screen)
+
+  // This types over a row from its start, or else in the spare one.
+  row = sheet.pupils.size - Int(rows_up) % (sheet.pupils.size + 1)
+  screen.app.perform(:move_by(row - screen.app.cursor.row, 0))
+  session.send_keys("{home}\r{"b".repeat(sheet.questions.size)}")
+  _ = render(edit session, edit screen)
+  full = copy screen.app
+
+  for typing in [Typing.answer(extra)] + typed_on.first_items(10) {
+    session.send_event(match typing {
+      :enter => :key(:enter, :plain)
+      :answer(key) => :key(:char(answer_key(key)), :plain)
+      :other(char) => :key(:char(char), :plain)
+      :paste(text) => :paste(text)
+    })
+
+    words = squeezed(render(edit session, edit screen).text())
+    expect words.contains("Row {row + 1} has an answer too many. Check it, then press Esc.")
+    expect screen.app.sheet == full.sheet and screen.app.cursor == full.cursor
+  }
+}
+
 test "a question mark is refused in an answer's cell, and the next pupil keeps her own row" {
   lines = lines_after(Sheet.new(), unreadable_answer)
   expect lines[4] == "1 Ama A B · · · · · · 6 to type"
