@@ -39,6 +39,7 @@
 - If two wrong letters drew equally many pupils, the earlier one is named. Percentages are rounded to the nearest whole, with a half going up.
 - The counts for E are shown only if the key or a pupil has an E.
 - Typing stops at the end of a row until Enter is pressed, so that a skipped or doubled letter is noticed. Pasted text is refused, and cancels Ctrl-A or Ctrl-K.
+- Only a letter from A to E or a blank is an answer too many, and not at the end of the spare row, which has no answers. Like an open Ctrl-K, that warning stays across the help, or a key that the grid doesn't use. Ctrl-L and Ctrl-E clear it.
 - In a pupil's row, the spare one included, `?` is an ordinary character in the name, and is refused like `x` anywhere else. The line of keys names F1 for help there, and `?` in the key row.
 - A letter after the last key adds a question, which makes every row unfinished until it's filled in.
 - With no full row, a sheet reopens at its first untyped cell. With no questions, it reopens in the key row, even if it has names.

@@ -33,6 +33,8 @@ Each test has a folder, which is made if it's new. The answers are saved there a
 
 Type the correct letters along the top row, and press Enter. Then, for each pupil, type a name if you like, Enter, their letters, and Enter.
 
+If you type an answer past the end of a pupil's row, the screen says "Row 1 has an answer too many. Check it, then press Esc." Enter, typing and pasting then do nothing until you press Esc, or another key that the grid uses, such as Backspace. The row keeps its answers, and still counts.
+
 A test reopens at the first untyped cell below its last full row, or else on the next pupil's name. **An absent pupil below the last full row looks like the place where you stopped,** so the cursor begins in that row. Move down to "(next pupil)", and press Home, before you type on.
 
 | Key | What it does |
@@ -128,6 +130,7 @@ That the program acts on just the keys that were pressed is only tested, and so 
 **Your work**
 - In a pupil's row, or the spare one, a letter or a blank goes into the cursor's cell, Delete empties it, Backspace empties the one before, and Ctrl-D removes that row. Apart from undo and redo, no other answer changes there, and a name changes only when the cursor is on it.
 - A test that has a question opens below every full row, at the first untyped cell there, or else on the next pupil's name.
+- A letter or a blank at the end of a pupil's row stops typing, and nothing else does. Enter, characters and pastes then change nothing, move nothing and leave the warning as it is. Any other action ends the stop.
 - While Ctrl-A or Ctrl-K is waiting, no key changes a pupil or moves the cursor.
 - Every edit can be undone until you quit. Undo goes back through exactly the sheets that there were, and redo forward again.
 - A save writes the sheet as it is then, in text that reads back as that sheet. Answers are saved only after the folder has been locked and read.
@@ -137,7 +140,7 @@ That the program acts on just the keys that were pressed is only tested, and so 
 
 ## What's only tested
 - **The screen, the review and marks.csv,** by examples and on generated classes of up to 40 pupils. That includes percentages, positions, averages and "2 up, 0 down", that warnings show on every page, and that findings, hints, the line of keys, the help and the marks to correct fit a narrow window.
-- **The rest of typing:** that each key does give its action, that no character opens the help from a pupil's row, that nothing typed in the marks to correct changes the sheet, how a name is spelt, and where each key moves the cursor. So is that the pupils keep their other answers when you add or remove a question, or mend a key.
+- **The rest of typing:** that each key does give its action, that the warning about an answer too many names the right row, that no character opens the help from a pupil's row, that nothing typed in the marks to correct changes the sheet, how a name is spelt, and where each key moves the cursor. So is that the pupils keep their other answers when you add or remove a question, or mend a key.
 - **Saving:** that it happens in time and to the right file, that a failure is shown, and that a damaged file is left alone. The tests use a full or failing disk, crashes, power cuts, signals, two copies open at once, and a file that's replaced or deleted during a run.
 - **Size:** test/large.py runs 500 pupils and 60 questions through the built program.
 

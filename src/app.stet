@@ -30,6 +30,7 @@ pub type Place =
 
 pub type Action =
   | type_char(Char)
+  | paste
   | enter
   | backspace
   | clear
@@ -50,8 +51,8 @@ pub data Prompt { wanted: Wanted, column: Size }
 
 pub type Wanted = second_answer | correct_key
 
-// A message about the last action.
-pub data Notice { text: Text, is_warning: Bool = false }
+// A message about the last action. One that stops typing stays up until some other key is pressed.
+pub data Notice { text: Text, is_warning: Bool = false, stops_typing: Bool = false }
 
 // A change that undo or redo would make, where it would put the cursor, and the sheet it would
 // give.
@@ -113,6 +114,18 @@ pub fn App.question_at_cursor(self) -> Size? {
 }
 
 pub fn App.perform(edit self, action: Action) {
+  // Typing stops at an answer too many, and at nothing else. Until another key is pressed, it
+  // changes nothing, moves nothing and leaves the warning up.
+  claim if is_ignored(old self, action) {
+    identical(self, old self)
+  } else {
+    is_stopped(self) == is_answer_too_many(old self, action)
+  }
+
+  claim if is_answer_too_many(old self, action) {
+    @sheet == old @sheet and @cursor == old @cursor and @prompt is none
+  }
+
   // The key changes only by an edit in the key row, by a letter after Ctrl-K, or by undo or redo.
   claim has_same_key(old @sheet, @sheet)
     or action is :undo | :redo
@@ -123,13 +136,14 @@ pub fn App.perform(edit self, action: Action) {
 
   // Each key, correction, second answer and withdrawal is just as it was, but for the one that was
   // asked for.
-  claim if old @prompt is not none or action is not :undo | :redo {
+  claim if not is_ignored(old self, action)
+      and (old @prompt is not none or action is not :undo | :redo) {
     @sheet.questions == questions_after(old self, action)
   }
 
   // A letter is taken as a ruling only straight after asking for that one, in its question's
   // column.
-  claim if @prompt is some(prompt) {
+  claim if not is_ignored(old self, action) and @prompt is some(prompt) {
     prompt.column == old @cursor.column and match prompt.wanted {
       :second_answer => action is :ask_for_second
       :correct_key => action is :ask_for_correction
@@ -142,12 +156,14 @@ pub fn App.perform(edit self, action: Action) {
       | :go_to_start
       | :go_to_end
       | :enter
+      | :paste
       | :cancel {
     @sheet == old @sheet
   }
 
   // A letter typed in a pupil's cell goes into that cell, and changes nothing else.
-  claim if old @prompt is none
+  claim if not is_ignored(old self, action)
+      and old @prompt is none
       and 0 <= old @cursor.row < old @sheet.pupils.size
       and 0 <= old @cursor.column < old @sheet.questions.size
       and letter_typed(action) is some(letter) {
@@ -159,7 +175,10 @@ pub fn App.perform(edit self, action: Action) {
   }
 
   // In a pupil's row, an action changes only the cell or name that it's for, or removes the row.
-  claim if old @prompt is none and old @cursor.row >= 0 and action is not :undo | :redo {
+  claim if not is_ignored(old self, action)
+      and old @prompt is none
+      and old @cursor.row >= 0
+      and action is not :undo | :redo {
     has_pupils_after(old self, action, @sheet.pupils)
   }
 
@@ -195,8 +214,10 @@ pub fn App.perform(edit self, action: Action) {
     }
   }
 
+  if @notice?.stops_typing == true and action is :type_char(_) | :enter | :paste { return }
+
   @notice = none
-  if @prompt.take() is some(prompt) {
+  if @prompt.take() is some(prompt) and action is not :paste {
     return match prompt.wanted {
       :second_answer => @answer_for_second(prompt.column, action)
       :correct_key => @answer_for_correction(prompt.column, action)
@@ -205,6 +226,7 @@ pub fn App.perform(edit self, action: Action) {
 
   match action {
     :type_char(char) => @type_char(char)
+    :paste => @warn("Pasted text isn't read. Please type it.")
     :enter => @enter()
     :backspace => @backspace()
     :clear => @clear()
@@ -327,8 +349,18 @@ fn App.type_char(edit self, char: Char) {
       @set_answer(row, column, answer)
       @move_by(0, 1)
     }
-    // Running on into the next row would hide a letter that was typed twice.
-    :end_of_row => @warn("There are no more questions. Press Enter for the next pupil.")
+    :end_of_row => {
+      if answer_of(char) is none or @sheet.pupils.get(@cursor.row) is none {
+        return @warn("There are no more questions. Press Enter for the next pupil.")
+      }
+
+      // A letter was probably typed twice, by a trainee whose eyes are on the script.
+      @notice = Notice {
+        text: "Row {@cursor.row + 1} has an answer too many. Check it, then press Esc.",
+        is_warning: true,
+        stops_typing: true,
+      }
+    }
   }
 }
 

@@ -39,9 +39,19 @@ test "a letter that isn't a choice is refused, and the cursor stays" {
 
 test "a row that's too long or too short is pointed out" {
   long = after_typing("ab\n\nabc")
-  expect long.sheet == sheet_of("AB", ["AB"]) and long.notice_text().contains("no more questions")
+  expect long.sheet == sheet_of("AB", ["AB"]) and long.notice_text().contains("answer too many")
   expect after_typing("ab\n\na\n").notice_text()
     == "Row 1 is short of 1 answer, and won't count until it's full."
+}
+
+test "typing doesn't stop for a character that's no answer, or at the end of the spare row" {
+  var app = after_typing("ab\n\nab")
+  (row, char) = each((0, "x"), (0, "?"), (1, "a"))
+  app.move_to(row, 2)
+  app.type_text(char)
+  expect app.notice_text() == "There are no more questions. Press Enter for the next pupil."
+  app.type_text("\n")
+  expect app.place() == :name(1) and app.notice is none
 }
 
 test "Backspace takes back the last answer or key, and doesn't add a pupil" {

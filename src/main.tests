@@ -93,6 +93,13 @@ test "Ctrl-E writes the review of what's on the screen" {
   expect io.read_text("quiz/review.txt") == review.write("quiz", sheet_of("AB", ["AC"]))
 }
 
+test "Ctrl-E and Ctrl-Q work while a row has an answer too many, and that row counts" {
+  run_as_written()
+  Stdin.after(1s, "abcd\rAma\raabcd\r{ctrl_e}\rKofi\rabcdd{ctrl_q}")
+  expect main() == 0 and io.read_text("quiz/marks.csv").ends_with("\n1,Ama,1,4,25,1\n")
+  expect storage.load("quiz").pupils.map(pupil => pupil.name) == ["Ama", "Kofi"]
+}
+
 test "it says so if the review can't be written" {
   run_as_written()
   io.make_folders("quiz/review.txt")

@@ -16,6 +16,20 @@ spec fn is_first_to_type_in_row(sheet: Sheet, cursor: Cursor) -> Bool {
     and every column in 0..cursor.column { pupil.answers.get(column) != :untyped }
 }
 
+// A letter or a blank at the end of a pupil's row.
+spec fn is_answer_too_many(app: App, action: Action) -> Bool {
+  app.prompt is none
+    and 0 <= app.cursor.row < app.sheet.pupils.size
+    and app.cursor.column == app.sheet.questions.size
+    and (letter_typed(action) is not none or action is :type_char(' ' | '-'))
+}
+
+spec fn is_stopped(app: App) -> Bool { app.notice is some(notice) and notice.stops_typing }
+
+spec fn is_ignored(app: App, action: Action) -> Bool {
+  is_stopped(app) and action is :enter | :type_char(_) | :paste
+}
+
 // Whether the action asks for a ruling, answers such a prompt, or withdraws or restores a question.
 spec fn is_ruling(app: App, action: Action) -> Bool {
   app.prompt is not none or action is :ask_for_second | :ask_for_correction | :withdraw_or_restore

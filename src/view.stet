@@ -105,7 +105,6 @@ fn handle(edit app: App, event: Event, page_rows: Int) -> Bool {
   claim App.perform.calls.size <= 1
 
   app.perform(action_for(event, page_rows) else return false)
-  if event is :paste(_) { app.warn("Pasted text isn't read. Please type it.") }
   true
 }
 
@@ -123,12 +122,14 @@ fn action_for(event: Event, page_rows: Int) -> Action? {
       :remove => event is :key(:char('d'), :ctrl)
       :undo => event is :key(:char('z'), :ctrl)
       :redo => event is :key(:char('y'), :ctrl)
-      :go_to_next_flag | :move_by(_, _) | :go_to_start | :go_to_end | :enter | :cancel => true
+      :go_to_next_flag | :move_by(_, _) | :go_to_start | :go_to_end | :enter | :paste | :cancel =>
+        true
     }
   }
 
   match event {
     :key(:char(char), :plain) => :type_char(char)
+    :paste(_) => :paste
     :key(:enter, _) => :enter
     :key(:backspace, _) | :key(:char('h'), :ctrl) => :backspace
     :key(:delete, _) => :clear
@@ -148,7 +149,7 @@ fn action_for(event: Event, page_rows: Int) -> Action? {
     :key(:char('z'), :ctrl) => :undo
     :key(:char('y'), :ctrl) => :redo
     // Ctrl-L leaves the grid, and a prompt mustn't lie in wait behind the list.
-    :key(:escape, _) | :key(:char('l'), :ctrl) | :paste(_) => :cancel
+    :key(:escape, _) | :key(:char('l'), :ctrl) => :cancel
     else => none
   }
 }

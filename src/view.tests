@@ -295,8 +295,27 @@ test "after a doubled letter, typing stops and the warning stays until the row i
 test "the smallest window has the whole warning about a blank too many, and Esc clears it" {
   keys = "abcd\rAma\rabcd \r"
   expect words_after(Sheet.new(), keys, (50, 20)).contains(too_many)
-  words = words_after(Sheet.new(), keys + "\x1b\rKofi\rabcd\r", (50, 20))
-  expect words.contains("1 Ama A B C 4/4 2 Kofi A B C 4/4") and not words.contains("too many")
+
+  // There's room for two rows, so going up brings Ama's back into view.
+  words = words_after(Sheet.new(), keys + "\x1b\rKofi\rabcd\r{up}{up}", (50, 20))
+  expect words.contains("1 Ama_ A B C 4/4 2 Kofi A B C 4/4") and not words.contains("too many")
+}
+
+test "any other key that the grid uses clears that warning, and does its usual job" {
+  keys = "abcd\rAma\raabc"
+  arrows = [up, "\x1b[B", left, right, home, "\x1b[F", page_up, "\x1b[6~"]
+  commands = [ctrl_a, ctrl_f, ctrl_k, ctrl_l, ctrl_w, "\x04", "\x19", "\x1a"]
+  then = each("", "\rb")
+  for key in ["\x1b", "\x7f", "\x1b[3~"][..] + arrows + commands {
+    expect frame_after(Sheet.new(), keys + "d" + key + then).runs()
+      == frame_after(Sheet.new(), keys + key + then).runs()
+  }
+}
+
+test "that warning outlasts the help, and a key that the grid doesn't use" {
+  keys = "abcd\rAma\raabcd"
+  expect lines_after(Sheet.new(), keys + each("\t", "{f1}\x1b") + "\rKofi")
+    == lines_after(Sheet.new(), keys)
 }
 
 type Typing = enter | answer(AnswerKey) | other(Char) | paste(Text)
@@ -538,9 +557,11 @@ test "on every page, and in a small window, a failed save and the last warning a
   var session = ui.Session.new((80, 24))
   _ = render(edit session, edit screen)
   session.send_keys(keys.map(key => ["?", f1, ctrl_l, ctrl_a, "\r", up, "a"][key]).join(""))
+  is_stopped = render(edit session, edit screen).text().contains("an answer too many")
   session.send_event(:paste("abc"))
   text = render(edit session, edit screen).text()
-  expect screen.page != :grid or text.contains("Pasted text isn't read")
+  expect screen.page != :grid
+    or text.contains(if is_stopped { "an answer too many" } else { "Pasted text isn't read" })
 
   screen.app.warn("It went wrong.")
   session.resize((20 + extra_width / 4, 8 + extra_height / 8))
