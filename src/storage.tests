@@ -3,7 +3,8 @@ import server/scenarios {
   HostProcess, becomes_true, power_loss, read_file, remove_file, set_disk_fault, start_command,
   wait, write_file,
 }
-import ./examples { sample_file, sheet_of }
+import extra/tui
+import ./examples { sample_file, sheet_of, squeezed }
 import ./main
 import ./sheet { Pupil }
 
@@ -11,6 +12,13 @@ fn open_quiz() -> HostProcess {
   program = start_command("quiz", has_terminal: true)
   expect becomes_true(1s, () => program.terminal_output().contains("Key"))
   program
+}
+
+// All that the screen says, on one line.
+fn shown_by(program: HostProcess) -> Text {
+  var screen = tui.Pane.new(80, 24, 0)
+  _ = screen.push(program.terminal_output())
+  squeezed(screen.frame(0).text())
 }
 
 test "a test that's open can't be opened again until that run has ended" with scenarios {
@@ -193,6 +201,28 @@ test "leaving just after a save has failed at any step loses nothing to a power 
     expect program.wait_for_exit(1s) == 0
     power_loss()
     expect read_file("quiz/answers.json") == encode(sheet_of("ABCD", []))
+  })
+}
+
+test "an export leaves alone another test that has taken the folder's name" with scenarios {
+  scenarios.run(main.main, autostart: false, () => {
+    first = open_with_ama()
+    io.rename("quiz", "old")
+    open_quiz().type_text("cd\rKofi\rcd\x05")
+    wait(1s)
+    (review, marks) = (io.read_text("quiz/review.txt"), io.read_text("quiz/marks.csv"))
+    expect review.contains("Kofi") and marks.contains("Kofi")
+
+    if each(false, true) {
+      first.type_text("Esi")
+      expect becomes_true(1s, () => first.terminal_output().contains("NOT SAVED"))
+    }
+
+    first.type_text("\x05")
+    wait(1s)
+    expect read_file("quiz/review.txt") == review and read_file("quiz/marks.csv") == marks
+    expect shown_by(first)
+      .contains("Nothing was exported: answers.json was changed by something else")
   })
 }
 
