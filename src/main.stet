@@ -25,6 +25,10 @@ claim before storage.load(_) { storage.lock returned _ }
 claim before storage.save(_, _) { storage.load returned _ }
 claim never uses storage.save except [AnswersFile.update]
 
+// So the claims on `export` cover every other file that's written.
+claim never uses storage.export_review except [export]
+claim never uses storage.export_marks except [export]
+
 claim never uses files except [
   storage.lock,
   storage.load,
@@ -64,8 +68,17 @@ fn autosave(folder: Path, edit state: State) {
 }
 
 // Each file is tried, whatever becomes of the other.
-fn export(folder: Path, edit screen: Screen) {
+fn export(folder: Path, file: AnswersFile, edit screen: Screen) {
   claim screen.app.sheet == old screen.app.sheet
+
+  // Nothing is written beside another test's answers.
+  claim before storage.export_review(_, _) {
+    last storage.load returned found and file.may_replace(found, old screen.app.sheet)
+  }
+
+  claim before storage.export_marks(_, _) {
+    last storage.load returned found and file.may_replace(found, old screen.app.sheet)
+  }
 
   // The notice below would be hidden by an open question.
   screen.app.perform(:cancel)
@@ -95,7 +108,7 @@ fn run_on_screen(folder: Path, edit state: State) -> ui.Ending {
   (ending, received) = terminal.full_screen(time_to_stop, screen => with ScreenIo = screen.io() {
     ui.run(edit state, options, (edit draft, edit provider) => with ui.View = edit provider {
       view.show(edit draft.screen)
-      if ui.is_pressed(:char('e'), mods: :ctrl) { export(folder, edit draft.screen) }
+      if ui.is_pressed(:char('e'), mods: :ctrl) { export(folder, draft.file, edit draft.screen) }
       autosave(folder, edit draft)
     })
   }) catch e {

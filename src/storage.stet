@@ -87,7 +87,7 @@ pub fn AnswersFile.finish(edit self, folder: Path, sheet: Sheet) {
   self = AnswersFile { holds: sheet, ours: [sheet] }
 }
 
-spec fn AnswersFile.may_replace(self, found: Sheet, sheet: Sheet) -> Bool {
+pub spec fn AnswersFile.may_replace(self, found: Sheet, sheet: Sheet) -> Bool {
   @ours.has(found) or found == sheet or (found.questions.is_empty() and found.pupils.is_empty())
 }
 

@@ -313,3 +313,19 @@ test "whatever happened to the file, on leaving the sheet is in the folder or el
     expect (read_file("quiz/answers.json") else encode(Sheet.new())) == (theirs else mine)
   })
 }
+
+test "whatever happened to the file, an export is refused just if that's somebody else's" (
+  happenings: Happenings,
+) with scenarios {
+  scenarios.run(main.main, autostart: false, () => {
+    program = open_quiz()
+    exports = ["quiz/review.txt", "quiz/marks.csv"]
+    for path in exports { write_file(path, "earlier") }
+    (_, theirs) = live_through(program, happenings)
+    program.type_text("\x05")
+    wait(1s)
+    is_refused = theirs is not none
+    for path in exports { expect (read_file(path) == "earlier") == is_refused }
+    expect shown_by(program).contains(if is_refused { "Nothing was exported: " } else { "Wrote " })
+  })
+}
