@@ -19,6 +19,7 @@
 13. Everyone in the catch-up group has a full row and under half marks.
 14. When I quit, my sheet is in the folder or is printed, whatever happened to the file earlier.
 15. A sheet with a full row never reopens on or above one.
+16. An export never replaces files that lie beside another test's answers.
 
 ## Other rules that a user would notice
 - The answers are the letters A to E. Any other letter is refused as a slip of the finger.
@@ -50,7 +51,7 @@
 - A test can be open in only one window.
 - An answers.json that can't be read is never overwritten. Nor is one that something else has changed since the program read or wrote it, unless it has no questions or pupils. Saves fail until that file is moved away.
 - In marks.csv, a position is one more than the number of full rows with a higher mark. The percent is empty if the test is out of 0, and an unfinished row has just its number and name. A name with a comma or a double quote is quoted. It's UTF-8, always begins with a byte-order mark, and its lines end in LF. review.txt has no such mark.
-- Exporting replaces the folder's review.txt and marks.csv. If one can't be written, the other still is, and the screen says which failed.
+- Exporting replaces the folder's review.txt and marks.csv. If one can't be written, the other still is, and the screen says which failed. While there's an answers.json that mustn't be overwritten, neither is written, and the screen says why. A missing answers.json, or a save that fails for another reason, doesn't stop an export.
 - With under five full rows, the review and Ctrl-F say that nothing has been judged yet.
 - The line of keys is always under the grid. In a narrow window it leaves out whole entries, but never help or quit, and a hint or a notice wraps above it. If that leaves room for under two pupils, the line above the counts gives way.
 - Under 80 columns, the help lists its keys in one column. It scrolls if it doesn't fit.

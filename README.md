@@ -50,7 +50,7 @@ A test reopens at the first untyped cell below its last full row, or else on the
 | Ctrl-L | List the marks to correct: who has gained or lost a mark since "Was", and on which questions. Esc closes it |
 | Ctrl-D | Remove the pupil, or in the key row, the question |
 | Ctrl-Z, Ctrl-Y | Undo, redo |
-| Ctrl-E | Export review.txt, and marks.csv for a spreadsheet, to the test's folder |
+| Ctrl-E | Export review.txt, and marks.csv for a spreadsheet, to the test's folder. It's refused if the answers.json there is damaged or isn't yours |
 | F1 | Help. In the key row, ? opens it too |
 | Ctrl-Q | Quit |
 
@@ -135,13 +135,14 @@ That the program acts on just the keys that were pressed is only tested, and so 
 - Every edit can be undone until you quit. Undo goes back through exactly the sheets that there were, and redo forward again.
 - A save writes the sheet as it is then, in text that reads back as that sheet. Answers are saved only after the folder has been locked and read.
 - Each save reads the file first, and goes ahead only if it finds no answers there, or a sheet that this run opened with or has tried to save. A change in the instant between that read and the write would still be lost.
+- An export makes the same check before it writes either file, and can likewise miss a change that comes just after it.
 - When the program ends, it finds the sheet in answers.json, or saves it, or else prints it, whatever happened to the file earlier. It saves only if it has just found something else there. A kill or a crash can prevent all that.
 - A save that fails while you work is recorded as a problem for the screen to show.
 
 ## What's only tested
 - **The screen, the review and marks.csv,** by examples and on generated classes of up to 40 pupils. That includes percentages, positions, averages and "2 up, 0 down", that warnings show on every page, and that findings, hints, the line of keys, the help and the marks to correct fit a narrow window.
 - **The rest of typing:** that each key does give its action, that the warning about an answer too many names the right row, that no character opens the help from a pupil's row, that nothing typed in the marks to correct changes the sheet, how a name is spelt, and where each key moves the cursor. So is that the pupils keep their other answers when you add or remove a question, or mend a key.
-- **Saving:** that it happens in time and to the right file, that a failure is shown, and that a damaged file is left alone. The tests use a full or failing disk, crashes, power cuts, signals, two copies open at once, and a file that's replaced or deleted during a run.
+- **Saving:** that it happens in time and to the right file, that a failure or a refused export is shown, that no other trouble with saving stops an export, and that a damaged file is left alone. The tests use a full or failing disk, crashes, power cuts, signals, two copies open at once, and a file or a folder that's replaced or deleted during a run.
 - **Size:** test/large.py runs 500 pupils and 60 questions through the built program.
 
 ## What's checked as it runs

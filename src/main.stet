@@ -67,7 +67,7 @@ fn autosave(folder: Path, edit state: State) {
   }
 }
 
-// Each file is tried, whatever becomes of the other.
+// If the folder is still this test's, each file is tried, whatever becomes of the other.
 fn export(folder: Path, file: AnswersFile, edit screen: Screen) {
   claim screen.app.sheet == old screen.app.sheet
 
@@ -82,6 +82,10 @@ fn export(folder: Path, file: AnswersFile, edit screen: Screen) {
 
   // The notice below would be hidden by an open question.
   screen.app.perform(:cancel)
+  _ = file.load_own(folder, screen.app.sheet) catch e {
+    return screen.app.warn("Nothing was exported: {e.message}")
+  }
+
   var review_problem: Text? = none
   storage.export_review(folder, review.write(screen.test_name, screen.app.sheet)) catch e {
     review_problem = "{e.unquoted()}"

@@ -57,14 +57,7 @@ pub fn AnswersFile.update(edit self, folder: Path, sheet: Sheet) {
 
   // A save that fails may still have replaced the file.
   @holds = none
-
-  // The lock doesn't stop a file being copied in, or a new folder taking this one's name.
-  found = load(folder)
-  if found != Sheet.new() and found != sheet and not @ours.has(found) {
-    fail Problem { message: "answers.json was changed by something else" }
-  }
-
-  @ours = [found, sheet]
+  @ours = [@load_own(folder, sheet), sheet]
   save(folder, sheet) catch e { fail Problem { message: "{e.unquoted()}" } }
   self = AnswersFile { holds: sheet, ours: [sheet] }
 }
@@ -85,6 +78,17 @@ pub fn AnswersFile.finish(edit self, folder: Path, sheet: Sheet) {
   }
 
   self = AnswersFile { holds: sheet, ours: [sheet] }
+}
+
+// Reads the file, and fails if a save of this sheet mustn't overwrite it. The lock doesn't stop a
+// file being copied in, or a new folder taking this one's name.
+pub fn AnswersFile.load_own(self, folder: Path, sheet: Sheet) -> Sheet {
+  found = load(folder)
+  if found != Sheet.new() and found != sheet and not @ours.has(found) {
+    fail Problem { message: "answers.json was changed by something else" }
+  }
+
+  found
 }
 
 pub spec fn AnswersFile.may_replace(self, found: Sheet, sheet: Sheet) -> Bool {

@@ -1,4 +1,5 @@
 // These tests run whole copies of the program on a simulated machine.
+import file_details
 import server/scenarios {
   HostProcess, becomes_true, power_loss, read_file, remove_file, set_disk_fault, start_command,
   wait, write_file,
@@ -223,6 +224,19 @@ test "an export leaves alone another test that has taken the folder's name" with
     expect read_file("quiz/review.txt") == review and read_file("quiz/marks.csv") == marks
     expect shown_by(first)
       .contains("Nothing was exported: answers.json was changed by something else")
+  })
+}
+
+test "a save that fails for another reason doesn't stop an export" with scenarios {
+  scenarios.run(main.main, autostart: false, () => {
+    program = open_with_ama()
+    file_details.chmod("quiz/answers.json", 0o444)
+    program.type_text("Kofi")
+    wait(1s)
+    program.type_text("\x05")
+    wait(1s)
+    expect shown_by(program).contains("NOT SAVED") and shown_by(program).contains("Wrote ")
+    expect io.read_text("quiz/marks.csv").contains("Kofi")
   })
 }
 
