@@ -278,6 +278,13 @@ test "the help fits a usual terminal, and keys typed there don't reach the grid"
   expect lines_after(Sheet.new(), "a?b\x1bc")[2] == "Key A C _ Mark"
 }
 
+test "typing on after F1 by a slip stays in the help, and Esc goes back to the same cell" {
+  keys = "abcd\rAma\ra{f1}bcd\rBaaba\r?"
+  expect lines_after(Sheet.new(), keys).has("Press Esc to go back.")
+  expect lines_after(Sheet.new(), keys + "\x1b")[4] == "1 Ama A · · · 3 to type"
+  expect lines_after(Sheet.new(), keys + "\x1bbcd")[4] == "1 Ama A B C D 4/4"
+}
+
 const unreadable_answer = "abcdabcd\rAma\rab?"
 
 const too_many = "Row 1 has an answer too many. Check it, then press Esc."
