@@ -285,6 +285,34 @@ test "typing on after F1 by a slip stays in the help, and Esc goes back to the s
   expect lines_after(Sheet.new(), keys + "\x1bbcd")[4] == "1 Ama A B C D 4/4"
 }
 
+test "only Esc leaves a page that hides the grid, and no key there changes anything" {
+  page = each(Page.all.filter(page => page != :grid))
+  var app = App.new(sheet_of("AB", ["A."]))
+  if each(false, true) { app.perform(:move_by(-1, 0)) }
+  var screen = Screen { app, page }, session = ui.Session.new((80, 24))
+  _ = render(edit session, edit screen)
+
+  // Each byte is a key, and so is each code that ends in a capital or a tilde.
+  keys = List.filled_by(128, byte => "{Char(u8(byte))}")
+    + List.filled_by(26, at => "\x1b[{Char(u8('A' + at))}")
+    + List.filled_by(25, number => "\x1b[{number}~")
+    + [f1, "ɛ", "\x1b[200~a\r\x1b[201~"]
+
+  // Ctrl-C and Ctrl-Q end the program.
+  ways_out = ["\x1b", "\x03", "\x11"]
+  for key in keys.filter(key => not ways_out.has(key)) {
+    session.send_keys(key, uses_alt: false)
+    _ = render(edit session, edit screen)
+    expect screen.page == page and not session.has_quit()
+    expect screen.app.sheet == app.sheet and screen.app.cursor == app.cursor
+  }
+
+  way_out = ways_out[each(0..3)]
+  session.send_keys(way_out, uses_alt: false)
+  _ = render(edit session, edit screen)
+  expect if way_out == "\x1b" { screen.page == :grid } else { session.has_quit() }
+}
+
 const unreadable_answer = "abcdabcd\rAma\rab?"
 
 const too_many = "Row 1 has an answer too many. Check it, then press Esc."
