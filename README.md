@@ -51,7 +51,7 @@ A test reopens at the first untyped cell below its last full row, or else on the
 | Ctrl-D | Remove the pupil, or in the key row, the question |
 | Ctrl-Z, Ctrl-Y | Undo, redo |
 | Ctrl-E | Export review.txt, and marks.csv for a spreadsheet, to the test's folder. It's refused if the answers.json there is damaged or isn't yours |
-| F1 | Help. In the key row, ? opens it too |
+| F1 | Help. In the key row, ? opens it too. Only Esc closes it |
 | Ctrl-Q | Quit |
 
 ## Reading it
@@ -141,7 +141,7 @@ That the program acts on just the keys that were pressed is only tested, and so 
 
 ## What's only tested
 - **The screen, the review and marks.csv,** by examples and on generated classes of up to 40 pupils. That includes percentages, positions, averages and "2 up, 0 down", that warnings show on every page, and that findings, hints, the line of keys, the help and the marks to correct fit a narrow window.
-- **The rest of typing:** that each key does give its action, that the warning about an answer too many names the right row, that no character opens the help from a pupil's row, that nothing typed in the marks to correct changes the sheet, how a name is spelt, and where each key moves the cursor. So is that the pupils keep their other answers when you add or remove a question, or mend a key.
+- **The rest of typing:** that each key does give its action, that the warning about an answer too many names the right row, that no character opens the help from a pupil's row, that only Esc closes the help or the marks to correct, that nothing typed there changes the sheet, how a name is spelt, and where each key moves the cursor. So is that the pupils keep their other answers when you add or remove a question, or mend a key.
 - **Saving:** that it happens in time and to the right file, that a failure or a refused export is shown, that no other trouble with saving stops an export, and that a damaged file is left alone. The tests use a full or failing disk, crashes, power cuts, signals, two copies open at once, and a file or a folder that's replaced or deleted during a run.
 - **Size:** test/large.py runs 500 pupils and 60 questions through the built program.
 

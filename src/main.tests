@@ -246,7 +246,7 @@ test "a doubted key is still as it was after it's been opened, visited, exported
   sheet = class_of("BBBBAA", "BBBBAACD", "ACDACD")
   io.make_folders("quiz")
   storage.save("quiz", sheet)
-  Stdin.after(1s, "{ctrl_f}{ctrl_e}{f1}?")
+  Stdin.after(1s, "{ctrl_f}{ctrl_e}{f1}\x1b")
   Stdin.after(1h, ctrl_q)
   expect main() == 0 and Stdout.out.contains("Check the key")
   expect storage.load("quiz") == sheet

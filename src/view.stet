@@ -17,6 +17,7 @@ pub data Screen {
   page: Page = :grid,
 }
 
+// Only Esc goes back to the grid, so that a row that's typed elsewhere can't run on into it.
 pub type Page = grid | help | marks_to_correct
 
 // The least that shows the frozen rows with a pupil and two questions between them.
@@ -83,12 +84,9 @@ fn help_page(edit screen: Screen, width: Size) {
   ui.scroll("help", () => help.show(is_narrow: width < usual_width))
   if screen.app.notice is some(notice) { show_notice(notice) }
   ui.label("Press Esc to go back.", style: Style { dim: true })
-  if ui.is_pressed(:escape) or ui.is_pressed(:enter) or ui.is_pressed(:char('?')) {
-    screen.page = :grid
-  }
+  if ui.is_pressed(:escape) { screen.page = :grid }
 }
 
-// Only Esc closes it, so that a row that's typed here by mistake can't run on into the grid.
 fn marks_to_correct_page(edit screen: Screen, width: Size) {
   title_line(screen)
   ui.label(marks_to_correct.title, style: Style { bold: true })
