@@ -128,21 +128,21 @@ The proofs stop at choosing the group. Writing it in the review, with the right 
 That the program acts on just the keys that were pressed is only tested, and so is that Ctrl-A and Ctrl-K do start waiting. They wait only in a question's column: anywhere else they're refused, and the next key is ordinary typing. The wait ends at the next key that the grid uses, so opening and closing the help doesn't cancel it.
 
 **Your work**
-- In a pupil's row, or the spare one, a letter or a blank goes into the cursor's cell, Delete empties it, Backspace empties the one before, and Ctrl-D removes that row. Apart from undo and redo, no other answer changes there, and a name changes only when the cursor is on it.
+- Unless typing has been stopped, in a pupil's row or the spare one, a letter or a blank goes into the cursor's cell, Delete empties it, Backspace empties the one before, and Ctrl-D removes that row. Apart from undo and redo, no other answer changes there, and a name changes only when the cursor is on it.
 - A test that has a question opens below every full row, at the first untyped cell there, or else on the next pupil's name.
-- A letter or a blank at the end of a pupil's row stops typing, and nothing else does. Enter, characters and pastes then change nothing, move nothing and leave the warning as it is. Any other action ends the stop.
+- A letter or a blank at the end of a pupil's row stops typing, and no other key does. Enter, characters and pastes then change nothing, move nothing and leave the warning as it is. Any other action ends the stop.
 - While Ctrl-A or Ctrl-K is waiting, no key changes a pupil or moves the cursor.
 - Every edit can be undone until you quit. Undo goes back through exactly the sheets that there were, and redo forward again.
 - A save writes the sheet as it is then, in text that reads back as that sheet. Answers are saved only after the folder has been locked and read.
 - Each save reads the file first, and goes ahead only if it finds no answers there, or a sheet that this run opened with or has tried to save. A change in the instant between that read and the write would still be lost.
-- An export makes the same check before it writes either file, and can likewise miss a change that comes just after it.
-- When the program ends, it finds the sheet in answers.json, or saves it, or else prints it, whatever happened to the file earlier. It saves only if it has just found something else there. A kill or a crash can prevent all that.
+- An export writes neither file unless it has just made the same check. It can likewise miss a change that comes after that read.
+- When the program ends, it finds the sheet in answers.json, or saves it, or else prints it, whatever happened to the file earlier. A kill or a crash can prevent that.
 - A save that fails while you work is recorded as a problem for the screen to show.
 
 ## What's only tested
 - **The screen, the review and marks.csv,** by examples and on generated classes of up to 40 pupils. That includes percentages, positions, averages and "2 up, 0 down", that warnings show on every page, and that findings, hints, the line of keys, the help and the marks to correct fit a narrow window.
 - **The rest of typing:** that each key does give its action, that the warning about an answer too many names the right row, that no character opens the help from a pupil's row, that only Esc closes the help or the marks to correct, that nothing typed there changes the sheet, how a name is spelt, and where each key moves the cursor. So is that the pupils keep their other answers when you add or remove a question, or mend a key.
-- **Saving:** that it happens in time and to the right file, that a failure or a refused export is shown, that no other trouble with saving stops an export, and that a damaged file is left alone. The tests use a full or failing disk, crashes, power cuts, signals, two copies open at once, and a file or a folder that's replaced or deleted during a run.
+- **Saving:** that it happens in time and to the right file, that leaving doesn't rewrite a file or print the sheet without need, that a failure or a refused export is shown, that no other trouble with saving stops an export, and that a damaged file is left alone. The tests use a full or failing disk, crashes, power cuts, signals, two copies open at once, and a file or a folder that's replaced or deleted during a run.
 - **Size:** test/large.py runs 500 pupils and 60 questions through the built program.
 
 ## What's checked as it runs
