@@ -3,7 +3,8 @@
 
 The program has no limit on size, so this is about the most that anyone would type: 500 pupils and
 60 questions. The wrong key is then corrected and every other question withdrawn, for the longest
-list of marks to correct. Last, the window is closed without quitting, which must lose nothing.
+list of marks to correct. Then the window is closed without quitting, which must lose nothing, and
+nor must quitting the next run after answers.json has been deleted.
 """
 import csv
 import fcntl
@@ -34,16 +35,19 @@ with open("year/answers.json", "w") as file:
     pupils = [{"name": f"P{n}", "answers": rows[n]} for n in range(ALREADY_SAVED)]
     json.dump({"questions": [{"key": letter} for letter in key], "pupils": pupils}, file)
 
-keyboard, terminal = pty.openpty()
-fcntl.ioctl(terminal, termios.TIOCSWINSZ, struct.pack("4H", 24, 80, 0, 0))
-program = subprocess.Popen(
-    [os.environ["PROGRAM"], "year"],
-    stdin=terminal,
-    stdout=terminal,
-    start_new_session=True,
-    preexec_fn=lambda: fcntl.ioctl(0, termios.TIOCSCTTY, 0),
-)
-os.close(terminal)
+
+def open_year():
+    keyboard, terminal = pty.openpty()
+    fcntl.ioctl(terminal, termios.TIOCSWINSZ, struct.pack("4H", 24, 80, 0, 0))
+    program = subprocess.Popen(
+        [os.environ["PROGRAM"], "year"],
+        stdin=terminal,
+        stdout=terminal,
+        start_new_session=True,
+        preexec_fn=lambda: fcntl.ioctl(0, termios.TIOCSCTTY, 0),
+    )
+    os.close(terminal)
+    return keyboard, program
 
 
 def read_until(text):
@@ -68,6 +72,7 @@ def check_catch_up(marks, out_of):
     assert [" ".join(line.split()) for line in section.splitlines()] == lines
 
 
+keyboard, program = open_year()
 read_until(b"Key")
 started = time.monotonic()
 keys = "".join(f"P{n}\r{''.join(rows[n])}\r" for n in range(ALREADY_SAVED, PUPILS))
@@ -122,3 +127,13 @@ assert [question["key"] for question in saved["questions"]] == truth
 assert saved["questions"][MISKEYED]["corrected_from"] == key[MISKEYED]
 assert [pupil["answers"] for pupil in saved["pupils"][:-1]] == rows
 assert saved["pupils"][-1]["name"] == "Last"
+
+LEAVES_SCREEN = b"\x1b[?1049l"
+keyboard, program = open_year()
+read_until(b"Last")
+os.remove("year/answers.json")
+type_text("\x11")
+read_until(LEAVES_SCREEN)
+assert program.wait(30) == 0
+with open("year/answers.json") as file:
+    assert json.load(file) == saved
