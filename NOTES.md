@@ -1,8 +1,5 @@
 # Notes
 
-## Open questions about the spec
-- Is a row full in a test that has no questions? It has no untyped cell, and gets 0/0, so rule 15 could be read as putting the cursor below it. For reopening it isn't taken as full, since there's nothing in it to spoil and the key has to be typed next. Such a test opens in the key row.
-
 ## Rules that must always hold
 1. A pupil gets one mark for each question where they chose the key or the accepted second answer. A withdrawn question counts for nobody.
 2. Accepting a second answer never costs a pupil a mark, and no ruling alters what a pupil answered.
@@ -18,7 +15,7 @@
 12. The catch-up group never has more than eight pupils.
 13. Everyone in the catch-up group has a full row and under half marks.
 14. When I quit, my sheet is in the folder or is printed, whatever happened to the file earlier.
-15. A sheet with a full row never reopens on or above one.
+15. A sheet that has a question never reopens on or above a full row.
 16. An export never replaces files that lie beside another test's answers.
 
 ## Other rules that a user would notice
@@ -43,7 +40,7 @@
 - Only a letter from A to E or a blank is an answer too many, and not at the end of the spare row, which has no answers. Like an open Ctrl-K, that warning stays across the help, or a key that the grid doesn't use. Ctrl-L and Ctrl-E clear it.
 - In a pupil's row, the spare one included, `?` is an ordinary character in the name, and is refused like `x` anywhere else. The line of keys names F1 for help there, and `?` in the key row.
 - A letter after the last key adds a question, which makes every row unfinished until it's filled in.
-- With no full row, a sheet reopens at its first untyped cell.
+- With no full row, a sheet reopens at its first untyped cell. A test with no questions opens in the key row, even if it has pupils.
 - Undo goes back only to the start of the session.
 - Work is saved within about half a second. A failed save is shown at the top and tried again, even if the edit has since been undone.
 - On leaving, even with no new edit, the sheet is saved unless answers.json already holds it. An empty new test writes nothing, and a folder that has gone isn't made again. If that save fails or is refused, the sheet is printed and the exit code is 1, or the signal's if one stopped the program.
