@@ -3,6 +3,10 @@ import sockets { FakeSignals }
 import system { FakeDisk, FakeEnv, FakeLog, FakeStdin, FakeStdout }
 import unix { FakeTerminal }
 import ./examples { class_of, sample_class, sheet_of, squeezed }
+import ./keyboard {
+  ctrl_a, ctrl_c, ctrl_d, ctrl_e, ctrl_f, ctrl_k, ctrl_l, ctrl_q, ctrl_w, ctrl_z, enter, esc, f1,
+  left, right, up,
+}
 
 with Env = FakeEnv { vars: Map(), arguments: ["quiz"] },
   Fs, Disk, FileInfo, FileControl = FakeDisk.new(),
@@ -12,21 +16,10 @@ with Env = FakeEnv { vars: Map(), arguments: ["quiz"] },
   Stdout, Console = FakeStdout.new(),
   Terminal = FakeTerminal.new()
 
-const ctrl_a = "\x01"
-const ctrl_e = "\x05"
-const ctrl_f = "\x06"
-const ctrl_k = "\x0b"
-const ctrl_l = "\x0c"
-const ctrl_q = "\x11"
-const ctrl_w = "\x17"
-const left = "\x1b[D"
-const right = "\x1b[C"
-const f1 = "\x1bOP"
-
 test "Ctrl-Q saves and quits, the terminal is put back, and the next run carries on" {
   // If the key were lost, the program would rightly keep running.
   run_as_written()
-  Stdin.after(1s, "abc\r\rab{ctrl_q}")
+  Stdin.after(1s, "abc{enter}{enter}ab{ctrl_q}")
   expect main() == 0 and Terminal.mode is :normal
   expect storage.load("quiz") == sheet_of("ABC", ["AB."])
 
@@ -36,7 +29,7 @@ test "Ctrl-Q saves and quits, the terminal is put back, and the next run carries
 
 test "Ctrl-C isn't a success, but the work is saved" {
   run_as_written()
-  Stdin.after(1s, "ab\x03")
+  Stdin.after(1s, "ab{ctrl_c}")
   expect main() == 130 and storage.load("quiz") == sheet_of("AB", [])
 }
 
@@ -87,7 +80,7 @@ test "a file that isn't a valid sheet is left alone" {
 
 test "Ctrl-E writes the review of what's on the screen" {
   run_as_written()
-  Stdin.after(1s, "ab\r\rac{ctrl_e}")
+  Stdin.after(1s, "ab{enter}{enter}ac{ctrl_e}")
   Stdin.after(2s, ctrl_q)
   expect main() == 0 and Stdout.out.contains("Wrote review.txt and marks.csv in quiz.")
   expect io.read_text("quiz/review.txt") == review.write("quiz", sheet_of("AB", ["AC"]))
@@ -95,7 +88,7 @@ test "Ctrl-E writes the review of what's on the screen" {
 
 test "Ctrl-E and Ctrl-Q work while a row has an answer too many, and that row counts" {
   run_as_written()
-  Stdin.after(1s, "abcd\rAma\raabcd\r{ctrl_e}\rKofi\rabcdd{ctrl_q}")
+  Stdin.after(1s, "abcd{enter}Ama{enter}aabcd{enter}{ctrl_e}{enter}Kofi{enter}abcdd{ctrl_q}")
   expect main() == 0 and io.read_text("quiz/marks.csv").ends_with("\n1,Ama,1,4,25,1\n")
   expect storage.load("quiz").pupils.map(pupil => pupil.name) == ["Ama", "Kofi"]
 }
@@ -128,10 +121,13 @@ test "it says so if marks.csv can't be written, or if neither file can" {
 
 test "Ctrl-E replaces marks.csv with today's marks" {
   run_as_written()
-  Stdin.after(1s, "abcd\rAma\rabcd\rKofi\rbbcd\rEsi\rabad\rYaw\rcbaa\rAddo, Nii\rab{ctrl_e}")
+  Stdin.after(
+    1s,
+    "abcd{enter}Ama{enter}abcd{enter}Kofi{enter}bbcd{enter}Esi{enter}abad{enter}Yaw{enter}cbaa{enter}Addo, Nii{enter}ab{ctrl_e}",
+  )
 
-  // Left and left reach Q1, and then right and right reach Q3.
-  Stdin.after(2s, "\x1b[D\x1b[D{ctrl_k}c{ctrl_k}b\x1b[C\x1b[C{ctrl_a}a{ctrl_e}{ctrl_q}")
+  // The correction is on Q1, and the second answer on Q3.
+  Stdin.after(2s, "{left}{left}{ctrl_k}c{ctrl_k}b{right}{right}{ctrl_a}a{ctrl_e}{ctrl_q}")
   expect main() == 0 and io.read_text("quiz/marks.csv") == """
     \u{feff}Row,Pupil,Mark,Out of,Percent,Position
     1,Ama,3,4,75,2
@@ -145,7 +141,7 @@ test "Ctrl-E replaces marks.csv with today's marks" {
 
 test "marks.csv begins with a byte-order mark and keeps names as typed, and the review has no mark" {
   run_as_written()
-  Stdin.after(1s, "ab\rƐsi\rab\r=Kofi\rac{ctrl_e}{ctrl_q}")
+  Stdin.after(1s, "ab{enter}Ɛsi{enter}ab{enter}=Kofi{enter}ac{ctrl_e}{ctrl_q}")
   expect main() == 0
   marks = io.read("quiz/marks.csv")
   expect marks[..3] == [0xef, 0xbb, 0xbf]
@@ -216,8 +212,8 @@ test "the sample class's catch-up group follows a corrected key, and then a with
 
 test "the catch-up group has only full rows under half marks, and nobody if the test is out of 0" {
   run_as_written()
-  rows = "Ama\rabcdab\rKofi\rab----\rEsi\ra-----\rYaw\rabc---\r\r------\rAbena\rba"
-  expect catch_up_after("abcdab\r{rows}") == ["2 Kofi 2/6", "3 Esi 1/6", "5 0/6"]
+  rows = "Ama{enter}abcdab{enter}Kofi{enter}ab----{enter}Esi{enter}a-----{enter}Yaw{enter}abc---{enter}{enter}------{enter}Abena{enter}ba"
+  expect catch_up_after("abcdab{enter}{rows}") == ["2 Kofi 2/6", "3 Esi 1/6", "5 0/6"]
 
   // Each run opens at Abena's Q3.
   expect catch_up_after(right + (right + ctrl_w).repeat(2)) == ["3 Esi 1/4", "5 0/4"]
@@ -227,7 +223,9 @@ test "the catch-up group has only full rows under half marks, and nobody if the 
 
 test "with nine under half marks, the catch-up group's places go to the lowest eight" {
   run_as_written()
-  rows = [1, 2, 0, 6, 1, 1, 0, 1, 0, 1].map(marks => "\r\r" + "abcdab"[..marks].pad_end(6, '-'))
+  rows = [1, 2, 0, 6, 1, 1, 0, 1, 0, 1].map(
+    marks => "{enter}{enter}" + "abcdab"[..marks].pad_end(6, '-')
+  )
   expect catch_up_after("abcdab" + rows.join("")) == [
     "1 1/6",
     "3 0/6",
@@ -246,7 +244,7 @@ test "a doubted key is still as it was after it's been opened, visited, exported
   sheet = class_of("BBBBAA", "BBBBAACD", "ACDACD")
   io.make_folders("quiz")
   storage.save("quiz", sheet)
-  Stdin.after(1s, "{ctrl_f}{ctrl_e}{f1}\x1b")
+  Stdin.after(1s, "{ctrl_f}{ctrl_e}{f1}{esc}")
   Stdin.after(1h, ctrl_q)
   expect main() == 0 and Stdout.out.contains("Check the key")
   expect storage.load("quiz") == sheet
@@ -266,9 +264,9 @@ test "an edit that's undone after its save failed doesn't stay in the file" {
   // Whichever step of the save fails. The last comes after the file has been replaced.
   Fs.failing_changes = [at_start + each(0..8)]
 
-  // Up and Ctrl-D remove the pupil, and Ctrl-Z comes before the save is tried again.
-  Stdin.after(1s, "\x1b[A\x04")
-  Stdin.after(1700ms, "\x1a")
+  // The pupil is removed, and brought back before the save is tried again.
+  Stdin.after(1s, "{up}{ctrl_d}")
+  Stdin.after(1700ms, ctrl_z)
   Stdin.after(5s, ctrl_q)
   expect main() == 0 and storage.load("quiz") == sheet
 }

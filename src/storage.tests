@@ -6,6 +6,7 @@ import server/scenarios {
 }
 import extra/tui
 import ./examples { sample_file, sheet_of, squeezed }
+import ./keyboard { ctrl_c, ctrl_d, ctrl_e, ctrl_q, ctrl_z, enter, up }
 import ./main
 import ./sheet { Pupil }
 
@@ -27,13 +28,13 @@ test "a test that's open can't be opened again until that run has ended" with sc
     first = open_quiz()
     first.type_text("ab")
     second = start_command("quiz", has_terminal: true)
-    second.type_text("ddd\x11")
+    second.type_text("ddd{ctrl_q}")
     expect second.wait_for_exit(1s) == 1
 
-    first.type_text("\x11")
+    first.type_text(ctrl_q)
     expect first.wait_for_exit(1s) == 0
     third = open_quiz()
-    third.type_text("\rcd\x11")
+    third.type_text("{enter}cd{ctrl_q}")
     expect third.wait_for_exit(1s) == 0
     expect read_file("quiz/answers.json") == encode(sheet_of("AB", ["CD"]))
   })
@@ -41,7 +42,7 @@ test "a test that's open can't be opened again until that run has ended" with sc
 
 test "what was typed a second before a power cut survives it" with scenarios {
   scenarios.run(main.main, autostart: false, () => {
-    open_quiz().type_text("ab\r\rcd")
+    open_quiz().type_text("ab{enter}{enter}cd")
     wait(1s)
     power_loss()
     expect read_file("quiz/answers.json") == encode(sheet_of("AB", ["CD"]))
@@ -79,12 +80,12 @@ test "whatever fails, the file is a sheet that was on the screen, and the last o
     with scenarios {
   scenarios.run(main.main, autostart: false, () => {
     program = open_quiz()
-    program.type_text("ab\r\rcd")
+    program.type_text("ab{enter}{enter}cd")
     wait(1s)
     exit_code = simulate(() => {
-      program.type_text("\x04")
+      program.type_text(ctrl_d)
       wait(700ms)
-      program.type_text("\x1a\x11")
+      program.type_text("{ctrl_z}{ctrl_q}")
       program.wait_for_exit(1h)
     })
 
@@ -108,7 +109,7 @@ test "another test's answers that take this one's place aren't saved over" with 
     expect read_file("quiz/answers.json") == other
     expect program.terminal_output().contains("NOT SAVED")
 
-    program.type_text("\x11")
+    program.type_text(ctrl_q)
     expect program.wait_for_exit(1s) == 1 and read_file("quiz/answers.json") == other
     expect program.terminal_output().contains(encode(sheet_of("ABC", [])))
   })
@@ -117,7 +118,7 @@ test "another test's answers that take this one's place aren't saved over" with 
 // Types the key and Ama's row, and waits until they've been saved.
 fn open_with_ama() -> HostProcess {
   program = open_quiz()
-  program.type_text("abcd\rAma\rabcd\r")
+  program.type_text("abcd{enter}Ama{enter}abcd{enter}")
   wait(1s)
   program
 }
@@ -132,13 +133,13 @@ test "answers that were deleted are saved again on leaving, with no new edit" wi
   scenarios.run(main.main, autostart: false, () => {
     program = open_with_ama()
     remove_file("quiz/answers.json")
-    program.type_text("\x11")
+    program.type_text(ctrl_q)
     expect program.wait_for_exit(1s) == 0 and read_file("quiz/answers.json") == ama_saved()
 
     reopened = open_quiz()
     expect reopened.terminal_output().contains("4/4")
     remove_file("quiz/answers.json")
-    reopened.type_text("\x11")
+    reopened.type_text(ctrl_q)
     expect reopened.wait_for_exit(1s) == 0 and read_file("quiz/answers.json") == ama_saved()
   })
 }
@@ -147,7 +148,7 @@ test "answers that were replaced are printed on leaving, with no new edit" with 
   scenarios.run(main.main, autostart: false, () => {
     program = open_with_ama()
     write_file("quiz/answers.json", sample_file)
-    program.type_text("\x11")
+    program.type_text(ctrl_q)
     expect program.wait_for_exit(1s) == 1 and program.terminal_output().contains(ama_saved())
     expect read_file("quiz/answers.json") == sample_file.utf8()
   })
@@ -158,7 +159,7 @@ test "answers whose folder was deleted are printed on leaving, with no new edit"
     program = open_with_ama()
     io.remove_tree("quiz")
     expect read_file("quiz/answers.json") is none
-    program.type_text("\x11")
+    program.type_text(ctrl_q)
     expect program.wait_for_exit(1s) == 1 and program.terminal_output().contains(ama_saved())
   })
 }
@@ -174,10 +175,10 @@ test "leaving doesn't rewrite a file that has the sheet, even after a save has f
       set_disk_fault(:full)
       program.type_text("K")
       expect becomes_true(1s, () => program.terminal_output().contains("NOT SAVED"))
-      program.type_text("\x1a")
+      program.type_text(ctrl_z)
     }
 
-    program.type_text("\x11")
+    program.type_text(ctrl_q)
     expect program.wait_for_exit(1s) == 0 and read_file("quiz/answers.json") == contents
   })
 }
@@ -185,7 +186,7 @@ test "leaving doesn't rewrite a file that has the sheet, even after a save has f
 test "leaving an empty new test writes nothing" with scenarios {
   scenarios.run(main.main, autostart: false, () => {
     program = open_quiz()
-    program.type_text("\x11")
+    program.type_text(ctrl_q)
     expect program.wait_for_exit(1s) == 0 and io.list_names("quiz").is_empty()
   })
 }
@@ -195,10 +196,10 @@ test "leaving just after a save has failed at any step loses nothing to a power 
   scenarios.run(main.main, autostart: false, () => {
     program = open_with_ama()
     set_disk_fault(:error_after(each(0..=8)), optional: true)
-    program.type_text("\x1b[A\x04")
+    program.type_text("{up}{ctrl_d}")
     wait(700ms)
     set_disk_fault(:ok)
-    program.type_text("\x11")
+    program.type_text(ctrl_q)
     expect program.wait_for_exit(1s) == 0
     power_loss()
     expect read_file("quiz/answers.json") == encode(sheet_of("ABCD", []))
@@ -209,7 +210,7 @@ test "an export leaves alone another test that has taken the folder's name" with
   scenarios.run(main.main, autostart: false, () => {
     first = open_with_ama()
     io.rename("quiz", "old")
-    open_quiz().type_text("cd\rKofi\rcd\x05")
+    open_quiz().type_text("cd{enter}Kofi{enter}cd{ctrl_e}")
     wait(1s)
     (review, marks) = (io.read_text("quiz/review.txt"), io.read_text("quiz/marks.csv"))
     expect review.contains("Kofi") and marks.contains("Kofi")
@@ -219,7 +220,7 @@ test "an export leaves alone another test that has taken the folder's name" with
       expect becomes_true(1s, () => first.terminal_output().contains("NOT SAVED"))
     }
 
-    first.type_text("\x05")
+    first.type_text(ctrl_e)
     wait(1s)
     expect read_file("quiz/review.txt") == review and read_file("quiz/marks.csv") == marks
     expect shown_by(first)
@@ -233,7 +234,7 @@ test "a save that fails for another reason doesn't stop an export" with scenario
     file_details.chmod("quiz/answers.json", 0o444)
     program.type_text("Kofi")
     wait(1s)
-    program.type_text("\x05")
+    program.type_text(ctrl_e)
     wait(1s)
     expect shown_by(program).contains("NOT SAVED") and shown_by(program).contains("Wrote ")
     expect io.read_text("quiz/marks.csv").contains("Kofi")
@@ -262,7 +263,7 @@ fn live_through(program: HostProcess, happenings: [Happening]) -> (Int, Text?) {
         keys += 1
       }
       :undo => {
-        program.type_text("\x1a")
+        program.type_text(ctrl_z)
         keys = max(keys - 1, 0)
       }
       :pause => wait(1s)
@@ -292,7 +293,7 @@ test "whatever happens to the file, a run saves over its own work and nobody els
   scenarios.run(main.main, autostart: false, () => {
     program = open_quiz()
     (keys, theirs) = live_through(program, happenings)
-    program.type_text("b\x11")
+    program.type_text("b{ctrl_q}")
     mine = encode(sheet_of("A".repeat(keys) + "B", []))
     expect program.wait_for_exit(1s) == if theirs is none { 0 } else { 1 }
     expect read_file("quiz/answers.json") == (theirs else mine)
@@ -314,8 +315,8 @@ test "whatever happened to the file, on leaving the sheet is in the folder or el
     program = open_quiz()
     (keys, theirs) = live_through(program, happenings)
     match exit {
-      :ctrl_q => program.type_text("\x11")
-      :ctrl_c => program.type_text("\x03")
+      :ctrl_q => program.type_text(ctrl_q)
+      :ctrl_c => program.type_text(ctrl_c)
       :sigterm => program.signal(:term)
     }
 
@@ -336,7 +337,7 @@ test "whatever happened to the file, an export is refused just if that's somebod
     exports = ["quiz/review.txt", "quiz/marks.csv"]
     for path in exports { write_file(path, "earlier") }
     (_, theirs) = live_through(program, happenings)
-    program.type_text("\x05")
+    program.type_text(ctrl_e)
     wait(1s)
     is_refused = theirs is not none
     for path in exports { expect (read_file(path) == "earlier") == is_refused }

@@ -1,18 +1,11 @@
 // A Session runs the view with no terminal.
 import ./examples { class_of, likely_class, model_marks, sample_class, sheet_of, squeezed }
+import ./keyboard {
+  backspace, ctrl_a, ctrl_c, ctrl_d, ctrl_f, ctrl_h, ctrl_k, ctrl_l, ctrl_q, ctrl_w, ctrl_y, ctrl_z,
+  delete, down, end, enter, esc, every_f1, every_key, f1, home, left, page_down, page_up, pasted,
+  right, tab, up,
+}
 import ./sheet { Question, Sheet }
-
-const up = "\x1b[A"
-const left = "\x1b[D"
-const right = "\x1b[C"
-const home = "\x1b[H"
-const ctrl_a = "\x01"
-const ctrl_f = "\x06"
-const ctrl_k = "\x0b"
-const ctrl_l = "\x0c"
-const ctrl_w = "\x17"
-const page_up = "\x1b[5~"
-const f1 = "\x1bOP"
 
 fn render(edit session: ui.Session, edit screen: Screen) -> tui.Frame {
   session.render((edit provider) => with ui.View = edit provider { show(edit screen) })
@@ -44,14 +37,16 @@ fn large_sheet() -> Sheet {
 }
 
 test "the grid shows the key, the answers with wrong ones in lower case, and the marks" {
-  lines = lines_after(Sheet.new(), "abc\rAma\rad \rKofi\ra")
+  lines = lines_after(Sheet.new(), "abc{enter}Ama{enter}ad {enter}Kofi{enter}a")
   expect lines[1..3] == ["Q1 Q2 Q3", "Key A B C _ Mark"]
   expect lines[4..7] == ["1 Ama A d - 1/3", "2 Kofi A · · 2 to type", "3 (next pupil) · · ·"]
 }
 
 test "after an absent pupil, a reopened sheet takes the next pupils in new rows" {
-  sheet = typed_sheet("abcd\rAma\rabcd\rKofi\r\rEsi\rabcd\rYaw\rabcd\r")
-  expect lines_after(sheet, "Abena\rabcd\rBaaba\rabcd\r")[4..11] == [
+  sheet = typed_sheet(
+    "abcd{enter}Ama{enter}abcd{enter}Kofi{enter}{enter}Esi{enter}abcd{enter}Yaw{enter}abcd{enter}"
+  )
+  expect lines_after(sheet, "Abena{enter}abcd{enter}Baaba{enter}abcd{enter}")[4..11] == [
     "1 Ama A B C D 4/4",
     "2 Kofi · · · · 4 to type",
     "3 Esi A B C D 4/4",
@@ -63,14 +58,16 @@ test "after an absent pupil, a reopened sheet takes the next pupils in new rows"
 }
 
 test "a sheet reopens in the half-typed row at the end, and not in an earlier one" {
-  sheet = typed_sheet("abcd\rAma\rabcd\rKofi\rab\rEsi\rabcd\rYaw\rab")
+  sheet = typed_sheet(
+    "abcd{enter}Ama{enter}abcd{enter}Kofi{enter}ab{enter}Esi{enter}abcd{enter}Yaw{enter}ab"
+  )
   expect App.new(sheet).place() == :answer(3, 2)
   expect lines_after(sheet, "cd")[5..8]
     == ["2 Kofi A B · · 2 to type", "3 Esi A B C D 4/4", "4 Yaw A B C D 4/4"]
 }
 
 test "the key row stays in view as the pupils and questions scroll" {
-  keys = "{up}\x1b[F{left}"
+  keys = "{up}{end}{left}"
   lines = lines_after(large_sheet(), keys)
   expect lines[1] == "‹ Q34 Q35 Q36 Q37 Q38 Q39 Q40" and lines[2] == "Key B C D A B C D _ Mark"
   expect lines.has("50 B C D A B C a 39/40") and not lines[4].starts_with("1 ")
@@ -81,7 +78,7 @@ test "the key row stays in view as the pupils and questions scroll" {
 }
 
 test "under each question are the number right, each group's choices and a verdict" {
-  lines = lines_after(class_of("BBBBAC", "BBBBAACD", "ACDAC-"), "\r")
+  lines = lines_after(class_of("BBBBAC", "BBBBAACD", "ACDAC-"), enter)
   expect lines[0] == "Checkup: quiz 20 pupils counted, average 42%"
   expect lines[12..20] == [
     "Right, out of 20 5 14 6",
@@ -98,25 +95,25 @@ test "under each question are the number right, each group's choices and a verdi
 
 test "a key is flagged when the twentieth response is typed, and is left as it was" {
   sheet = class_of("BBBBAC", "BBBBAACD", "ACDAC")
-  expect not lines_after(sheet, "\rdb").any(line => line.contains("KEY?"))
-  lines = lines_after(sheet, "\rdbb")
+  expect not lines_after(sheet, "{enter}db").any(line => line.contains("KEY?"))
+  lines = lines_after(sheet, "{enter}dbb")
   expect lines[19].starts_with("Checkup KEY?") and lines[2] == "Key A A A _ Mark"
 }
 
 test "after a ruling, each mark is shown beside what it was" {
   sheet = sheet_of("AB", ["AB", "CB"])
-  expect lines_after(sheet, "\r{ctrl_a}")[22].starts_with("Second answer for Q1?")
-  accepted = lines_after(sheet, "\r{ctrl_a}c")
+  expect lines_after(sheet, "{enter}{ctrl_a}")[22].starts_with("Second answer for Q1?")
+  accepted = lines_after(sheet, "{enter}{ctrl_a}c")
   expect accepted[2] == "Key A+C B _ Mark Was"
     and accepted[4..6] == ["1 A B 2/2 2/2", "2 C B 2/2 1/2"]
-  expect lines_after(sheet, "\r{ctrl_a}c{ctrl_a}")[22]
+  expect lines_after(sheet, "{enter}{ctrl_a}c{ctrl_a}")[22]
     == "Q1 has the second answer C. Backspace drops it, and Esc keeps it."
-  withdrawn = lines_after(sheet, "\r{ctrl_w}")
+  withdrawn = lines_after(sheet, "{enter}{ctrl_w}")
   expect withdrawn[4..6] == ["1 A B 1/1 2/2", "2 c B 1/1 1/2"] and withdrawn[19] == "Checkup out"
 }
 
 // Four full rows and an unfinished one. Q1 is corrected to C and then to B, from Ama's row.
-const corrected_twice = "abcd\rAma\rabcd\rKofi\rbbcd\rEsi\rabad\rYaw\rcbaa\rAddo, Nii\rab"
+const corrected_twice = "abcd{enter}Ama{enter}abcd{enter}Kofi{enter}bbcd{enter}Esi{enter}abad{enter}Yaw{enter}cbaa{enter}Addo, Nii{enter}ab"
   + "{up}{up}{up}{up}{left}{left}{ctrl_k}c{ctrl_k}b"
 
 test "a key that's corrected twice shows its first letter, and each mark what it was" {
@@ -138,7 +135,7 @@ test "in the key row, a corrected key points to Ctrl-K, and any other is mended 
 }
 
 test "Ctrl-K changes nothing without a new letter, and is refused on a name" {
-  keys = corrected_twice + ctrl_k + each("x", "\x7f", "b", "\x1b[200~c\x1b[201~")
+  keys = corrected_twice + ctrl_k + each("x", backspace, "b", pasted("c"))
   expect lines_after(Sheet.new(), keys)[..22] == lines_after(Sheet.new(), corrected_twice)[..22]
   expect lines_after(Sheet.new(), corrected_twice + home + ctrl_k)[22]
     == "Move to a question's column first."
@@ -188,7 +185,7 @@ test "the first key can be accepted so that nobody loses, and correcting back en
   back = "{accepted}{ctrl_k}d"
   expect lines_after(sample_class(), back)[2] == "Key B B C D A A D C Mark"
   expect list_after(sample_class(), back) == ["None."]
-  expect lines_after(sample_class(), back + "\x1a")[2] == "Key B B C D>A+D A A D C Mark Was"
+  expect lines_after(sample_class(), back + ctrl_z)[2] == "Key B B C D>A+D A A D C Mark Was"
 }
 
 test "the list follows each kind of ruling, and names no key that was only mended" {
@@ -214,8 +211,13 @@ test "the list follows each kind of ruling, and names no key that was only mende
 }
 
 test "nothing that's typed in the list reaches the grid, and no prompt waits behind it" {
-  typed = each("abc", "\rabc", "\x7f\x1b[3~\x04\x1a{ctrl_w}{ctrl_k}d", "?{ctrl_l}a\t{up}")
-  keys = corrected_twice + each("", ctrl_k, ctrl_a) + "{ctrl_l}{typed}\x1b"
+  typed = each(
+    "abc",
+    "{enter}abc",
+    "{backspace}{delete}{ctrl_d}{ctrl_z}{ctrl_w}{ctrl_k}d",
+    "?{ctrl_l}a{tab}{up}",
+  )
+  keys = corrected_twice + each("", ctrl_k, ctrl_a) + "{ctrl_l}{typed}{esc}"
   expect lines_after(Sheet.new(), keys)[..22] == lines_after(Sheet.new(), corrected_twice)[..22]
   expect not lines_after(Sheet.new(), keys)[22].contains("Type its letter")
 }
@@ -228,7 +230,7 @@ test "in a narrow window, the list scrolls to its end and no entry is cut" {
   var pages = List<Text>()
   for _ in 0..80 {
     pages.push(squeezed(render(edit session, edit screen).text().replace("┃", "")))
-    session.send_keys("\x1b[B")
+    session.send_keys(down)
   }
 
   expect pages[0].contains("Marks to correct The test is now out of 0, not 12. 1 Kojo Boateng ")
@@ -254,35 +256,35 @@ test "the widest keys stand apart in the smallest window, wherever the cursor is
 }
 
 test "Ctrl-D removes a row, Ctrl-Z undoes that, and Ctrl-Y does it again" {
-  keys = "a\rAma\ra\x04"
+  keys = "a{enter}Ama{enter}a{ctrl_d}"
   expect lines_after(Sheet.new(), keys)[4] == "1 (next pupil) ·"
-  expect lines_after(Sheet.new(), keys + "\x1a")[4] == "1 Ama A 1/1"
-  expect lines_after(Sheet.new(), keys + "\x1a\x19")[4] == "1 (next pupil) ·"
+  expect lines_after(Sheet.new(), keys + ctrl_z)[4] == "1 Ama A 1/1"
+  expect lines_after(Sheet.new(), keys + "{ctrl_z}{ctrl_y}")[4] == "1 (next pupil) ·"
 }
 
 test "Backspace takes back the letter before the cursor, and Delete the one under it" {
-  keys = "abc\r\rabc{left}"
-  expect lines_after(Sheet.new(), keys + each("\x7f", "\x08"))[4] == "1 A · C 1 to type"
-  expect lines_after(Sheet.new(), keys + "\x1b[3~")[4] == "1 A B · 1 to type"
+  keys = "abc{enter}{enter}abc{left}"
+  expect lines_after(Sheet.new(), keys + each(backspace, ctrl_h))[4] == "1 A · C 1 to type"
+  expect lines_after(Sheet.new(), keys + delete)[4] == "1 A B · 1 to type"
 }
 
 test "between rows, the flagged questions are listed with the doubtful keys first" {
   sheet = sheet_of("AAA", List.filled(10, "AAB"[..]) + List.filled(10, "A-C"[..]))
   expect lines_after(sheet, "")[20] == "To look at (Ctrl-F): Q3 KEY?, Q1 easy"
-  expect lines_after(sheet, "\x06")[20].starts_with("Q1 Too easy")
+  expect lines_after(sheet, ctrl_f)[20].starts_with("Q1 Too easy")
 }
 
 test "the help fits a usual terminal, and keys typed there don't reach the grid" {
   lines = lines_after(Sheet.new(), "a?b")
   expect lines[1].starts_with("Type the key") and lines[22].starts_with("A flag is a reason")
-  expect lines_after(Sheet.new(), "a?b\x1bc")[2] == "Key A C _ Mark"
+  expect lines_after(Sheet.new(), "a?b{esc}c")[2] == "Key A C _ Mark"
 }
 
 test "typing on after F1 by a slip stays in the help, and Esc goes back to the same cell" {
-  keys = "abcd\rAma\ra{f1}bcd\rBaaba\r?"
+  keys = "abcd{enter}Ama{enter}a{f1}bcd{enter}Baaba{enter}?"
   expect lines_after(Sheet.new(), keys).has("Press Esc to go back.")
-  expect lines_after(Sheet.new(), keys + "\x1b")[4] == "1 Ama A · · · 3 to type"
-  expect lines_after(Sheet.new(), keys + "\x1bbcd")[4] == "1 Ama A B C D 4/4"
+  expect lines_after(Sheet.new(), keys + esc)[4] == "1 Ama A · · · 3 to type"
+  expect lines_after(Sheet.new(), keys + "{esc}bcd")[4] == "1 Ama A B C D 4/4"
 }
 
 test "only Esc leaves a page that hides the grid, and no key there changes anything" {
@@ -292,15 +294,9 @@ test "only Esc leaves a page that hides the grid, and no key there changes anyth
   var screen = Screen { app, page }, session = ui.Session.new((80, 24))
   _ = render(edit session, edit screen)
 
-  // Each byte is a key, and so is each code that ends in a capital or a tilde.
-  keys = List.filled_by(128, byte => "{Char(u8(byte))}")
-    + List.filled_by(26, at => "\x1b[{Char(u8('A' + at))}")
-    + List.filled_by(25, number => "\x1b[{number}~")
-    + [f1, "ɛ", "\x1b[200~a\r\x1b[201~"]
-
   // Ctrl-C and Ctrl-Q end the program.
-  ways_out = ["\x1b", "\x03", "\x11"]
-  for key in keys.filter(key => not ways_out.has(key)) {
+  ways_out = [esc, ctrl_c, ctrl_q]
+  for key in every_key().filter(key => not ways_out.has(key)) {
     session.send_keys(key, uses_alt: false)
     _ = render(edit session, edit screen)
     expect screen.page == page and not session.has_quit()
@@ -310,46 +306,46 @@ test "only Esc leaves a page that hides the grid, and no key there changes anyth
   way_out = ways_out[each(0..3)]
   session.send_keys(way_out, uses_alt: false)
   _ = render(edit session, edit screen)
-  expect if way_out == "\x1b" { screen.page == :grid } else { session.has_quit() }
+  expect if way_out == esc { screen.page == :grid } else { session.has_quit() }
 }
 
-const unreadable_answer = "abcdabcd\rAma\rab?"
+const unreadable_answer = "abcdabcd{enter}Ama{enter}ab?"
 
 const too_many = "Row 1 has an answer too many. Check it, then press Esc."
 
 test "after a doubled letter, typing stops and the warning stays until the row is mended" {
-  keys = "abcd\rAma\raabcd\rKofi\rabcd\r"
+  keys = "abcd{enter}Ama{enter}aabcd{enter}Kofi{enter}abcd{enter}"
   lines = lines_after(Sheet.new(), keys)
   expect lines[4..6] == ["1 Ama A a b c 1/4", "2 (next pupil) · · · ·"] and lines[22] == too_many
 
-  mended = lines_after(Sheet.new(), keys + "\x7f\x7f\x7fbcd\r")
+  mended = lines_after(Sheet.new(), keys + "{backspace}{backspace}{backspace}bcd{enter}")
   expect mended[4..6] == ["1 Ama A B C D 4/4", "2 _ · · · ·"]
   expect mended[22] == "Type the pupil's name, if you like, then press Enter."
 }
 
 test "the smallest window has the whole warning about a blank too many, and Esc clears it" {
-  keys = "abcd\rAma\rabcd \r"
+  keys = "abcd{enter}Ama{enter}abcd {enter}"
   expect words_after(Sheet.new(), keys, (50, 20)).contains(too_many)
 
   // There's room for two rows, so going up brings Ama's back into view.
-  words = words_after(Sheet.new(), keys + "\x1b\rKofi\rabcd\r{up}{up}", (50, 20))
+  words = words_after(Sheet.new(), keys + "{esc}{enter}Kofi{enter}abcd{enter}{up}{up}", (50, 20))
   expect words.contains("1 Ama_ A B C 4/4 2 Kofi A B C 4/4") and not words.contains("too many")
 }
 
 test "any other key that the grid uses clears that warning, and does its usual job" {
-  keys = "abcd\rAma\raabc"
-  arrows = [up, "\x1b[B", left, right, home, "\x1b[F", page_up, "\x1b[6~"]
-  commands = [ctrl_a, ctrl_f, ctrl_k, ctrl_l, ctrl_w, "\x04", "\x19", "\x1a"]
-  then = each("", "\rb")
-  for key in ["\x1b", "\x7f", "\x1b[3~"][..] + arrows + commands {
+  keys = "abcd{enter}Ama{enter}aabc"
+  arrows = [up, down, left, right, home, end, page_up, page_down]
+  commands = [ctrl_a, ctrl_f, ctrl_k, ctrl_l, ctrl_w, ctrl_d, ctrl_y, ctrl_z]
+  then = each("", "{enter}b")
+  for key in [esc, backspace, delete][..] + arrows + commands {
     expect frame_after(Sheet.new(), keys + "d" + key + then).runs()
       == frame_after(Sheet.new(), keys + key + then).runs()
   }
 }
 
 test "that warning outlasts the help, and a key that the grid doesn't use" {
-  keys = "abcd\rAma\raabcd"
-  expect lines_after(Sheet.new(), keys + each("\t", "{f1}\x1b") + "\rKofi")
+  keys = "abcd{enter}Ama{enter}aabcd"
+  expect lines_after(Sheet.new(), keys + each(tab, "{f1}{esc}") + "{enter}Kofi")
     == lines_after(Sheet.new(), keys)
 }
 
@@ -371,7 +367,7 @@ test "whichever row has an answer too many, no typing hides that or changes anyt
   // This types over a row from its start, or else in the spare one.
   row = sheet.pupils.size - Int(rows_up) % (sheet.pupils.size + 1)
   screen.app.perform(:move_by(row - screen.app.cursor.row, 0))
-  session.send_keys("{home}\r{"b".repeat(sheet.questions.size)}")
+  session.send_keys("{home}{enter}{"b".repeat(sheet.questions.size)}")
   _ = render(edit session, edit screen)
   full = copy screen.app
 
@@ -395,18 +391,19 @@ test "a question mark is refused in an answer's cell, and the next pupil keeps h
   expect lines[20].starts_with("Q3 ")
   expect lines[22] == "Type a letter from A to E, or Space for a blank."
 
-  short = unreadable_answer + "dabcd\r"
+  short = unreadable_answer + "dabcd{enter}"
   expect lines_after(Sheet.new(), short)[22].starts_with("Row 1 is short of 1 answer,")
-  expect lines_after(Sheet.new(), short + "Abena Darko\rbbbbbbbb\r")[4..6]
+  expect lines_after(Sheet.new(), short + "Abena Darko{enter}bbbbbbbb{enter}")[4..6]
     == ["1 Ama A B d a b c d · 1 to type", "2 Abena Darko b B b b b B b b 2/8"]
 }
 
 test "a name can have a question mark, and the help opens by F1, or by ? in the key row" {
-  keys = unreadable_answer + "dabcd\rAbena Darko\rbbbbbbbb\rKofi ?\rabcdabcd?\r"
+  keys =
+    unreadable_answer + "dabcd{enter}Abena Darko{enter}bbbbbbbb{enter}Kofi ?{enter}abcdabcd?{enter}"
   lines = lines_after(Sheet.new(), keys)
   expect lines[6] == "3 Kofi ? A B C D A B C D 8/8"
   expect lines_after(Sheet.new(), keys + f1).has("Press Esc to go back.")
-  expect lines_after(Sheet.new(), keys + f1 + "\x1b") == lines
+  expect lines_after(Sheet.new(), keys + f1 + esc) == lines
   expect lines_after(Sheet.new(), keys + page_up + each("?", f1)).has("Press Esc to go back.")
 }
 
@@ -432,15 +429,14 @@ test "in a pupil's row, no character leaves the grid, and only an answer fills a
 }
 
 test "wherever the cursor is, the line of keys names a key that opens the help, and so does F1" {
-  keys = "ab\r\rc{home}"
+  keys = "ab{enter}{enter}c{home}"
     + up.repeat(each(0..=1))
-    + "\x1b[B".repeat(each(0..=1))
-    + "\x1b[C".repeat(each(0..=3))
+    + down.repeat(each(0..=1))
+    + right.repeat(each(0..=3))
   named = lines_after(Sheet.new(), keys)[23].cut_text(" help").0
   expect lines_after(Sheet.new(), keys + named.replace("F1", f1)).has("Press Esc to go back.")
 
-  // Terminals differ in what they send for F1.
-  for sent in [f1, "\x1b[11~", "\x1b[[A"] {
+  for sent in every_f1 {
     expect lines_after(Sheet.new(), keys + sent).has("Press Esc to go back.")
   }
 }
@@ -474,19 +470,20 @@ fn words_after(take sheet: Sheet, keys: Str, size: (Int, Int)) -> Text {
 
 test "the smallest window still says that a key wasn't checked, and how to change a second answer" {
   sheet = class_of("AAA", "AABC", "ABD")
-  expect words_after(sheet, "\r", (50, 20)).contains("Too few responses to check the key.")
-  expect words_after(sheet, "\r{ctrl_a}b{ctrl_a}c", (50, 20)).contains("Ctrl-A, then Backspace.")
+  expect words_after(sheet, enter, (50, 20)).contains("Too few responses to check the key.")
+  expect words_after(sheet, "{enter}{ctrl_a}b{ctrl_a}c", (50, 20))
+    .contains("Ctrl-A, then Backspace.")
 }
 
 test "the smallest window has the whole hint, and whole entries in the line of keys" {
-  expect words_after(Sheet.new(), "abcd\r", (50, 20))
+  expect words_after(Sheet.new(), "abcd{enter}", (50, 20))
     .contains("Type the pupil's name, if you like, then press Enter.")
-  expect text_after(Sheet.new(), "abcd\r", (50, 20)).lines()[19].trim()
+  expect text_after(Sheet.new(), "abcd{enter}", (50, 20)).lines()[19].trim()
     == "F1 help  ^Q quit  ^A accept 2nd  (^ is Ctrl)"
 }
 
 test "in the smallest window's help, Ctrl-A has a line to itself with what it does" {
-  lines = text_after(Sheet.new(), "abcd\r{f1}", (50, 20)).lines()
+  lines = text_after(Sheet.new(), "abcd{enter}{f1}", (50, 20)).lines()
   expect lines.any(line => squeezed(line) == "Ctrl-A accept a second answer")
 }
 
@@ -498,7 +495,7 @@ test "in any window that has the grid, the hint is whole, and the line of keys h
   _ = render(edit session, edit screen)
 
   // These go to each kind of place, and then give the longest prompt and a long notice.
-  for keys in ["", "\r", "\x1b[F", page_up.repeat(11), home, "{ctrl_a}b{ctrl_a}", "c"] {
+  for keys in ["", enter, end, page_up.repeat(11), home, "{ctrl_a}b{ctrl_a}", "c"] {
     session.send_keys(keys)
     frame = render(edit session, edit screen)
     lines = frame.text().lines()
@@ -528,7 +525,7 @@ test "in any window that has the help, each key is beside what it does, and noth
   var pages = List<Text>()
   for _ in 0..20 {
     pages.push(render(edit session, edit screen).text())
-    session.send_keys("\x1b[B")
+    session.send_keys(down)
   }
 
   lines = pages.join("\n").lines().map(line => squeezed(line))
@@ -568,7 +565,7 @@ test "in any window that has the grid, the finding and the notice are shown in f
   var session = ui.Session.new((min_width + extra_width % 40, min_height))
   _ = render(edit session, edit screen)
   for key in keys.first_items(10) {
-    session.send_keys(["\r", up, "\x1b[C", ctrl_a, ctrl_k, ctrl_w, "a", "e", "x"][key])
+    session.send_keys([enter, up, right, ctrl_a, ctrl_k, ctrl_w, "a", "e", "x"][key])
     words = squeezed(render(edit session, edit screen).text())
     if screen.app.question_at_cursor() is some(column) {
       expect words.contains(wording.finding(analysis.examine(screen.app.sheet, column)))
@@ -591,7 +588,7 @@ test "on every page, and in a small window, a failed save and the last warning a
   var screen = Screen { app: App.new(sheet_of("AB", ["A."])), save_problem: "the disk is full" }
   var session = ui.Session.new((80, 24))
   _ = render(edit session, edit screen)
-  session.send_keys(keys.map(key => ["?", f1, ctrl_l, ctrl_a, "\r", up, "a"][key]).join(""))
+  session.send_keys(keys.map(key => ["?", f1, ctrl_l, ctrl_a, enter, up, "a"][key]).join(""))
   is_stopped = render(edit session, edit screen).text().contains("an answer too many")
   session.send_event(:paste("abc"))
   text = render(edit session, edit screen).text()
@@ -617,25 +614,25 @@ test "whatever is pressed, the cursor is in view" (
     "e",
     "界",
     " ",
-    "\r",
-    "\x7f",
-    "\x1b[3~",
+    enter,
+    backspace,
+    delete,
     up,
-    "\x1b[B",
-    "\x1b[C",
+    down,
+    right,
     left,
     home,
-    "\x1b[F",
+    end,
     page_up,
-    "\x1b[6~",
+    page_down,
     ctrl_a,
     ctrl_k,
     ctrl_w,
-    "\x04",
-    "\x06",
-    "\x19",
-    "\x1a",
-    "\t",
+    ctrl_d,
+    ctrl_f,
+    ctrl_y,
+    ctrl_z,
+    tab,
   ]
   var screen = Screen { app: App.new(sheet_of("ABCD", ["ABCD", "AB-E", "BBB."])) }
   var session = ui.Session.new((min_width + extra_width / 8, min_height + extra_height / 64))
@@ -648,18 +645,18 @@ test "whatever is pressed, the cursor is in view" (
 }
 
 test "the end of a long name shows while it's typed" {
-  keys = "a\rAkosua Frimpomaa Asante"
+  keys = "a{enter}Akosua Frimpomaa Asante"
   expect ui.highlighted_text(frame_after(Sheet.new(), keys)).trim() == "rimpomaa Asante_"
-  expect lines_after(Sheet.new(), keys + "\rb")[4] == "1 Akosua Frimpoma… b 0/1"
+  expect lines_after(Sheet.new(), keys + "{enter}b")[4] == "1 Akosua Frimpoma… b 0/1"
 }
 
 test "a paste changes nothing, and says so" {
-  lines = lines_after(Sheet.new(), "\x1b[200~abcd\x1b[201~")
+  lines = lines_after(Sheet.new(), pasted("abcd"))
   expect lines[2] == "Key _ Mark" and lines.has("Pasted text isn't read. Please type it.")
 }
 
 test "a paste in place of a second answer changes nothing, and says so" {
-  lines = lines_after(sheet_of("AB", ["AB"]), "\r{ctrl_a}\x1b[200~c\x1b[201~")
+  lines = lines_after(sheet_of("AB", ["AB"]), "{enter}{ctrl_a}" + pasted("c"))
   expect lines[2] == "Key A B _ Mark" and lines.has("Pasted text isn't read. Please type it.")
 }
 
