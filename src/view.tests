@@ -1,4 +1,3 @@
-// A Session runs the view with no terminal.
 import ./examples { class_of, likely_class, model_marks, sample_class, sheet_of, squeezed }
 import ./keyboard {
   backspace, ctrl_a, ctrl_c, ctrl_d, ctrl_f, ctrl_h, ctrl_k, ctrl_l, ctrl_q, ctrl_w, ctrl_y, ctrl_z,
@@ -6,31 +5,10 @@ import ./keyboard {
   right, tab, up,
 }
 import ./sheet { Question, Sheet }
-
-fn render(edit session: ui.Session, edit screen: Screen) -> tui.Frame {
-  session.render((edit provider) => with ui.View = edit provider { show(edit screen) })
-}
-
-fn frame_after(take sheet: Sheet, keys: Str) -> tui.Frame {
-  var screen = Screen { app: App.new(sheet), test_name: "quiz" }, session = ui.Session.new((80, 24))
-  _ = render(edit session, edit screen)
-  session.send_keys(keys, uses_alt: false)
-  render(edit session, edit screen)
-}
+import ./window { Window, least_height, least_width, lines_after, smallest, window_after }
 
 // The sheet that typing these keys into a new test leaves.
-fn typed_sheet(keys: Str) -> Sheet {
-  var screen = Screen { app: App.new(Sheet.new()) }, session = ui.Session.new((80, 24))
-  _ = render(edit session, edit screen)
-  session.send_keys(keys, uses_alt: false)
-  _ = render(edit session, edit screen)
-  screen.app.sheet
-}
-
-// The lines on the screen, with each run of spaces made one.
-fn lines_after(take sheet: Sheet, keys: Str) -> List<Text> {
-  frame_after(sheet, keys).text().lines().map(line => squeezed(line))
-}
+fn typed_sheet(keys: Str) -> Sheet { window_after(Sheet.new(), keys).screen.app.sheet }
 
 fn large_sheet() -> Sheet {
   sheet_of("ABCD".repeat(10), List.filled(50, "ABCDABCDABCDABCDABCDABCDABCDABCDABCDABCA"[..]))
@@ -71,7 +49,7 @@ test "the key row stays in view as the pupils and questions scroll" {
   lines = lines_after(large_sheet(), keys)
   expect lines[1] == "‹ Q34 Q35 Q36 Q37 Q38 Q39 Q40" and lines[2] == "Key B C D A B C D _ Mark"
   expect lines.has("50 B C D A B C a 39/40") and not lines[4].starts_with("1 ")
-  expect ui.highlighted_text(frame_after(large_sheet(), keys)).trim() == "a"
+  expect window_after(large_sheet(), keys).text_at_cursor() == "a"
 
   top = lines_after(large_sheet(), keys + home + page_up.repeat(10))
   expect top[1] == "Q1 Q2 Q3 Q4 Q5 Q6 Q7 Q8 ›"
@@ -127,8 +105,8 @@ test "a key that's corrected twice shows its first letter, and each mark what it
 test "in the key row, a corrected key points to Ctrl-K, and any other is mended with no record" {
   keys = corrected_twice + up
   expect lines_after(Sheet.new(), keys)[22] == "This key was corrected. Ctrl-K corrects it again."
-  expect ui.highlighted_text(frame_after(Sheet.new(), keys + "c")).trim() == "A>B"
-  expect words_after(Sheet.new(), keys + "c", (50, 20)).contains("Not changed. Use Ctrl-K")
+  expect window_after(Sheet.new(), keys + "c").text_at_cursor() == "A>B"
+  expect window_after(Sheet.new(), keys + "c", smallest).words().contains("Not changed. Use Ctrl-K")
 
   lines = lines_after(Sheet.new(), keys + "c{right}c")
   expect lines[2] == "Key A>B C C D _ Mark Was" and lines[4] == "1 Ama a b C D 2/4 3/4"
@@ -143,13 +121,11 @@ test "Ctrl-K changes nothing without a new letter, and is refused on a name" {
 
 test "a doubted key names Ctrl-K at any width, even beside a notice or a prompt" {
   sheet = each(sample_class(), class_of("B".repeat(150), "", "A".repeat(150)))
-  var screen = Screen { app: App.new(sheet) }, session = ui.Session.new((min_width, min_height))
-  screen.app.perform(:move_by(0, if sheet == sample_class() { 4 } else { 1 }))
-  screen.app.perform(each(:cancel, :type_char('x'), :ask_for_second))
-  for width in min_width..=130 {
-    session.resize((width, min_height))
-    words = squeezed(render(edit session, edit screen).text())
-    expect words.contains(" be correct? Ctrl-K corrects the key.")
+  to_doubted_key = right.repeat(if sheet == sample_class() { 4 } else { 1 })
+  var window = window_after(sheet, to_doubted_key + each(esc, "x", ctrl_a), smallest)
+  for width in least_width..=130 {
+    window.resize((width, least_height))
+    expect window.words().contains(" be correct? Ctrl-K corrects the key.")
   }
 }
 
@@ -166,7 +142,7 @@ test "correcting the sample's doubted key moves 24 marks, and settles the questi
 
 // The lines of the list of marks to correct, in a window that's tall enough for all of them.
 fn list_after(take sheet: Sheet, keys: Str) -> List<Text> {
-  lines = text_after(sheet, keys + ctrl_l, (80, 50)).lines().map(line => squeezed(line))
+  lines = window_after(sheet, keys + ctrl_l, (80, 50)).lines()
   expect lines[1] == "Marks to correct"
   lines[2..49].filter(line => not line.is_empty())
 }
@@ -223,14 +199,12 @@ test "nothing that's typed in the list reaches the grid, and no prompt waits beh
 }
 
 test "in a narrow window, the list scrolls to its end and no entry is cut" {
-  var screen = Screen { app: App.new(sample_class()) }
-  var session = ui.Session.new((each(min_width..=56), min_height))
-  _ = render(edit session, edit screen)
-  session.send_keys("{right}{ctrl_w}".repeat(12) + ctrl_l)
+  var window = Window.new(sample_class(), (each(least_width..=56), least_height))
+  window.press("{right}{ctrl_w}".repeat(12) + ctrl_l)
   var pages = List<Text>()
   for _ in 0..80 {
-    pages.push(squeezed(render(edit session, edit screen).text().replace("┃", "")))
-    session.send_keys(down)
+    pages.push(window.words())
+    window.press(down)
   }
 
   expect pages[0].contains("Marks to correct The test is now out of 0, not 12. 1 Kojo Boateng ")
@@ -250,9 +224,9 @@ test "the widest keys stand apart in the smallest window, wherever the cursor is
     _ = sheet.apply(:set_question(column, Question { key: :a, corrected_from: :d, second: :b }))
   }
 
-  lines = text_after(sheet, page_up.repeat(2) + right.repeat(each(0..3)), (50, 20)).lines()
-  expect squeezed(lines[2]) == "Key D>A+B D>A+B D>A+B Mark Was"
-  expect squeezed(lines[4]) == "1 A d B 2/3 1/3"
+  lines = window_after(sheet, page_up.repeat(2) + right.repeat(each(0..3)), smallest).lines()
+  expect lines[2] == "Key D>A+B D>A+B D>A+B Mark Was"
+  expect lines[4] == "1 A d B 2/3 1/3"
 }
 
 test "Ctrl-D removes a row, Ctrl-Z undoes that, and Ctrl-Y does it again" {
@@ -291,22 +265,19 @@ test "only Esc leaves a page that hides the grid, and no key there changes anyth
   page = each(Page.all.filter(page => page != :grid))
   var app = App.new(sheet_of("AB", ["A."]))
   if each(false, true) { app.perform(:move_by(-1, 0)) }
-  var screen = Screen { app, page }, session = ui.Session.new((80, 24))
-  _ = render(edit session, edit screen)
+  var window = Window.showing(Screen { app, page })
 
   // Ctrl-C and Ctrl-Q end the program.
   ways_out = [esc, ctrl_c, ctrl_q]
   for key in every_key().filter(key => not ways_out.has(key)) {
-    session.send_keys(key, uses_alt: false)
-    _ = render(edit session, edit screen)
-    expect screen.page == page and not session.has_quit()
-    expect screen.app.sheet == app.sheet and screen.app.cursor == app.cursor
+    window.press(key)
+    expect window.screen.page == page and not window.has_quit()
+    expect window.screen.app.sheet == app.sheet and window.screen.app.cursor == app.cursor
   }
 
   way_out = ways_out[each(0..3)]
-  session.send_keys(way_out, uses_alt: false)
-  _ = render(edit session, edit screen)
-  expect if way_out == esc { screen.page == :grid } else { session.has_quit() }
+  window.press(way_out)
+  expect if way_out == esc { window.screen.page == :grid } else { window.has_quit() }
 }
 
 const unreadable_answer = "abcdabcd{enter}Ama{enter}ab?"
@@ -325,10 +296,11 @@ test "after a doubled letter, typing stops and the warning stays until the row i
 
 test "the smallest window has the whole warning about a blank too many, and Esc clears it" {
   keys = "abcd{enter}Ama{enter}abcd {enter}"
-  expect words_after(Sheet.new(), keys, (50, 20)).contains(too_many)
+  expect window_after(Sheet.new(), keys, smallest).words().contains(too_many)
 
   // There's room for two rows, so going up brings Ama's back into view.
-  words = words_after(Sheet.new(), keys + "{esc}{enter}Kofi{enter}abcd{enter}{up}{up}", (50, 20))
+  words =
+    window_after(Sheet.new(), keys + "{esc}{enter}Kofi{enter}abcd{enter}{up}{up}", smallest).words()
   expect words.contains("1 Ama_ A B C 4/4 2 Kofi A B C 4/4") and not words.contains("too many")
 }
 
@@ -338,8 +310,8 @@ test "any other key that the grid uses clears that warning, and does its usual j
   commands = [ctrl_a, ctrl_f, ctrl_k, ctrl_l, ctrl_w, ctrl_d, ctrl_y, ctrl_z]
   then = each("", "{enter}b")
   for key in [esc, backspace, delete][..] + arrows + commands {
-    expect frame_after(Sheet.new(), keys + "d" + key + then).runs()
-      == frame_after(Sheet.new(), keys + key + then).runs()
+    expect window_after(Sheet.new(), keys + "d" + key + then).frame.runs()
+      == window_after(Sheet.new(), keys + key + then).frame.runs()
   }
 }
 
@@ -361,27 +333,25 @@ test "whichever row has an answer too many, no typing hides that or changes anyt
   typed_on: List<Typing>,
 ) {
   sheet = likely_class(seed)
-  var screen = Screen { app: App.new(sheet) }, session = ui.Session.new((min_width, min_height))
-  _ = render(edit session, edit screen)
+  var window = Window.new(sheet, smallest)
 
   // This types over a row from its start, or else in the spare one.
   row = sheet.pupils.size - Int(rows_up) % (sheet.pupils.size + 1)
-  screen.app.perform(:move_by(row - screen.app.cursor.row, 0))
-  session.send_keys("{home}{enter}{"b".repeat(sheet.questions.size)}")
-  _ = render(edit session, edit screen)
-  full = copy screen.app
+  window.screen.app.perform(:move_by(row - window.screen.app.cursor.row, 0))
+  window.press("{home}{enter}{"b".repeat(sheet.questions.size)}")
+  full = copy window.screen.app
 
   for typing in [Typing.answer(extra)] + typed_on.first_items(10) {
-    session.send_event(match typing {
+    window.send(match typing {
       :enter => :key(:enter, :plain)
       :answer(key) => :key(:char(answer_key(key)), :plain)
       :other(char) => :key(:char(char), :plain)
       :paste(text) => :paste(text)
     })
 
-    words = squeezed(render(edit session, edit screen).text())
-    expect words.contains("Row {row + 1} has an answer too many. Check it, then press Esc.")
-    expect screen.app.sheet == full.sheet and screen.app.cursor == full.cursor
+    expect window.words()
+      .contains("Row {row + 1} has an answer too many. Check it, then press Esc.")
+    expect window.screen.app.sheet == full.sheet and window.screen.app.cursor == full.cursor
   }
 }
 
@@ -414,16 +384,15 @@ test "in a pupil's row, no character leaves the grid, and only an answer fills a
   if each(false, true) { app.perform(:ask_for_second) }
 
   for char in List.filled_by(95, at => Char(u8(' ' + at))) + ['ɛ', '界'] {
-    var screen = Screen { app }, session = ui.Session.new((80, 24))
-    _ = render(edit session, edit screen)
-    session.send_keys("{char}")
-    expect render(edit session, edit screen).text().contains("Strongest|weakest")
+    var window = Window.showing(Screen { app })
+    window.press("{char}")
+    expect window.words().contains("Strongest|weakest")
 
     if app.place() is :name(at) {
-      expect screen.app.sheet.pupils[at].name == "{char}"
+      expect window.screen.app.sheet.pupils[at].name == "{char}"
     } else if char is not 'a'..='e' | 'A'..='E' | ' ' | '-' {
-      expect screen.app.sheet == app.sheet and screen.app.cursor == app.cursor
-      expect screen.app.notice?.is_warning == true
+      expect window.screen.app.sheet == app.sheet and window.screen.app.cursor == app.cursor
+      expect window.screen.app.notice?.is_warning == true
     }
   }
 }
@@ -442,71 +411,61 @@ test "wherever the cursor is, the line of keys names a key that opens the help, 
 }
 
 test "a window that's too small says so, and takes no answers" {
-  var screen = Screen { app: App.new(Sheet.new()) }
-  var session = ui.Session.new(each((49, 24), (80, 19)))
-  _ = render(edit session, edit screen)
-  session.send_keys("abc")
-  expect render(edit session, edit screen).text().contains("make the window")
-  expect screen.app.sheet == Sheet.new()
+  window = window_after(Sheet.new(), "abc", each((49, 24), (80, 19)))
+  expect window.words().contains("make the window")
+  expect window.screen.app.sheet == Sheet.new()
 }
 
 test "a window that's too small still says that the work isn't saved" {
-  var screen = Screen { app: App.new(Sheet.new()), save_problem: "the disk is full" }
-  var session = ui.Session.new((49, 19))
-  expect render(edit session, edit screen).text().contains("NOT SAVED")
-}
-
-fn text_after(take sheet: Sheet, keys: Str, size: (Int, Int)) -> Text {
-  var screen = Screen { app: App.new(sheet) }, session = ui.Session.new(size)
-  _ = render(edit session, edit screen)
-  session.send_keys(keys, uses_alt: false)
-  render(edit session, edit screen).text()
-}
-
-// All that the screen says, on one line.
-fn words_after(take sheet: Sheet, keys: Str, size: (Int, Int)) -> Text {
-  squeezed(text_after(sheet, keys, size))
+  unsaved = Screen { app: App.new(Sheet.new()), save_problem: "the disk is full" }
+  expect Window.showing(unsaved, (49, 19)).words().contains("NOT SAVED")
 }
 
 test "the smallest window still says that a key wasn't checked, and how to change a second answer" {
   sheet = class_of("AAA", "AABC", "ABD")
-  expect words_after(sheet, enter, (50, 20)).contains("Too few responses to check the key.")
-  expect words_after(sheet, "{enter}{ctrl_a}b{ctrl_a}c", (50, 20))
+  expect window_after(sheet, enter, smallest)
+    .words()
+    .contains("Too few responses to check the key.")
+  expect window_after(sheet, "{enter}{ctrl_a}b{ctrl_a}c", smallest)
+    .words()
     .contains("Ctrl-A, then Backspace.")
 }
 
 test "the smallest window has the whole hint, and whole entries in the line of keys" {
-  expect words_after(Sheet.new(), "abcd{enter}", (50, 20))
+  expect window_after(Sheet.new(), "abcd{enter}", smallest)
+    .words()
     .contains("Type the pupil's name, if you like, then press Enter.")
-  expect text_after(Sheet.new(), "abcd{enter}", (50, 20)).lines()[19].trim()
+  expect window_after(Sheet.new(), "abcd{enter}", smallest).frame.text().lines()[19].trim()
     == "F1 help  ^Q quit  ^A accept 2nd  (^ is Ctrl)"
 }
 
 test "in the smallest window's help, Ctrl-A has a line to itself with what it does" {
-  lines = text_after(Sheet.new(), "abcd{enter}{f1}", (50, 20)).lines()
-  expect lines.any(line => squeezed(line) == "Ctrl-A accept a second answer")
+  lines = window_after(Sheet.new(), "abcd{enter}{f1}", smallest).lines()
+  expect lines.has("Ctrl-A accept a second answer")
 }
 
 test "in any window that has the grid, the hint is whole, and the line of keys has help and quit" {
   // With an E, the counts take the most rows.
-  var screen = Screen { app: App.new(class_of("AAA", "AABC", each("ABD", "ABE"))) }
-  (width, height) = (each(min_width..=82), each(min_height..=min_height + 2))
-  var session = ui.Session.new((width, height))
-  _ = render(edit session, edit screen)
+  sheet = class_of("AAA", "AABC", each("ABD", "ABE"))
+  (width, height) = (each(least_width..=82), each(least_height..=least_height + 2))
+  var window = Window.new(sheet, (width, height))
 
   // These go to each kind of place, and then give the longest prompt and a long notice.
-  for keys in ["", enter, end, page_up.repeat(11), home, "{ctrl_a}b{ctrl_a}", "c"] {
-    session.send_keys(keys)
-    frame = render(edit session, edit screen)
-    lines = frame.text().lines()
-    message = if screen.app.prompt is not none {
-      "Q1 has the second answer B. Backspace drops it, and Esc keeps it."
-    } else {
-      screen.app.notice?.text else "{hint(screen.app.place())}"
-    }
+  steps: List<(Text, Text)> = [
+    ("", "Type the pupil's name, if you like, then press Enter."),
+    (enter, "Type the letter that the pupil chose, or Space for a blank."),
+    (end, "Press Enter for the next pupil."),
+    (page_up.repeat(11), "Type the correct letter for each question in turn, then press Enter."),
+    (home, "Type a letter to change this question's key."),
+    ("{ctrl_a}b{ctrl_a}", "Q1 has the second answer B. Backspace drops it, and Esc keeps it."),
+    ("c", "Not changed. To accept C, first drop B with Ctrl-A, then Backspace."),
+  ]
 
-    expect squeezed(frame.text()).contains(message)
+  for (keys, expected) in steps {
+    window.press(keys)
+    expect window.words().contains(expected)
 
+    lines = window.frame.text().lines()
     entries = lines[height - 1].trim().split_text("  ").list()
     expect entries[0] is "F1 help" | "? help" and entries[1] == "^Q quit"
     known = ["^A accept 2nd", "^W withdraw", "^E export", "^Z undo", "(^ is Ctrl)"]
@@ -515,20 +474,18 @@ test "in any window that has the grid, the hint is whole, and the line of keys h
 
     // The room for those doesn't cost the grid its cursor or its verdicts.
     expect lines.any(line => line.starts_with("Checkup  "))
-    expect frame.runs()[..height - 3].any(row => row.any(run => run.style.reverse))
+    expect window.frame.runs()[..height - 3].any(row => row.any(run => run.style.reverse))
   }
 }
 
 test "in any window that has the help, each key is beside what it does, and nothing is cut" {
-  var screen = Screen { app: App.new(Sheet.new()), page: :help }
-  var session = ui.Session.new((each(min_width..=100), min_height))
-  var pages = List<Text>()
-  for _ in 0..20 {
-    pages.push(render(edit session, edit screen).text())
-    session.send_keys(down)
+  var window = window_after(Sheet.new(), f1, (each(least_width..=100), least_height))
+  var lines = window.lines()
+  for _ in 0..19 {
+    window.press(down)
+    lines.append(window.lines())
   }
 
-  lines = pages.join("\n").lines().map(line => squeezed(line))
   for entry in [
     "A to E an answer",
     "Space or - left blank, or spoilt",
@@ -551,7 +508,7 @@ test "in any window that has the help, each key is beside what it does, and noth
   }
 
   expect not lines.any(line => line.contains("…"))
-  expect squeezed(pages[19].replace("┃", "")).contains("Nothing is changed for you.")
+  expect window.words().contains("Nothing is changed for you.")
 }
 
 type RulingKey = Int where 0 <= it < 9
@@ -561,18 +518,16 @@ test "in any window that has the grid, the finding and the notice are shown in f
   keys: List<RulingKey>,
   extra_width: u8,
 ) {
-  var screen = Screen { app: App.new(likely_class(seed)) }
-  var session = ui.Session.new((min_width + extra_width % 40, min_height))
-  _ = render(edit session, edit screen)
+  var window = Window.new(likely_class(seed), (least_width + extra_width % 40, least_height))
   for key in keys.first_items(10) {
-    session.send_keys([enter, up, right, ctrl_a, ctrl_k, ctrl_w, "a", "e", "x"][key])
-    words = squeezed(render(edit session, edit screen).text())
-    if screen.app.question_at_cursor() is some(column) {
-      expect words.contains(wording.finding(analysis.examine(screen.app.sheet, column)))
+    window.press([enter, up, right, ctrl_a, ctrl_k, ctrl_w, "a", "e", "x"][key])
+    words = window.words()
+    if window.screen.app.question_at_cursor() is some(column) {
+      expect words.contains(wording.finding(analysis.examine(window.screen.app.sheet, column)))
     }
 
-    if screen.app.notice is some(notice) { expect words.contains(notice.text) }
-    if screen.app.prompt is not none {
+    if window.screen.app.notice is some(notice) { expect words.contains(notice.text) }
+    if window.screen.app.prompt is not none {
       expect words.contains("Esc keeps it.") or words.contains("Esc to cancel.")
     }
   }
@@ -585,19 +540,18 @@ test "on every page, and in a small window, a failed save and the last warning a
   extra_width: u8,
   extra_height: u8,
 ) {
-  var screen = Screen { app: App.new(sheet_of("AB", ["A."])), save_problem: "the disk is full" }
-  var session = ui.Session.new((80, 24))
-  _ = render(edit session, edit screen)
-  session.send_keys(keys.map(key => ["?", f1, ctrl_l, ctrl_a, enter, up, "a"][key]).join(""))
-  is_stopped = render(edit session, edit screen).text().contains("an answer too many")
-  session.send_event(:paste("abc"))
-  text = render(edit session, edit screen).text()
-  expect screen.page != :grid
+  unsaved = Screen { app: App.new(sheet_of("AB", ["A."])), save_problem: "the disk is full" }
+  var window = Window.showing(unsaved)
+  window.press(keys.map(key => ["?", f1, ctrl_l, ctrl_a, enter, up, "a"][key]).join(""))
+  is_stopped = window.words().contains("an answer too many")
+  window.send(:paste("abc"))
+  text = window.words()
+  expect window.screen.page != :grid
     or text.contains(if is_stopped { "an answer too many" } else { "Pasted text isn't read" })
 
-  screen.app.warn("It went wrong.")
-  session.resize((20 + extra_width / 4, 8 + extra_height / 8))
-  shown = render(edit session, edit screen).text()
+  window.screen.app.warn("It went wrong.")
+  window.resize((20 + extra_width / 4, 8 + extra_height / 8))
+  shown = window.words()
   expect shown.contains("NOT SAVED")
   expect shown.contains("It went wrong.")
 }
@@ -634,19 +588,18 @@ test "whatever is pressed, the cursor is in view" (
     ctrl_z,
     tab,
   ]
-  var screen = Screen { app: App.new(sheet_of("ABCD", ["ABCD", "AB-E", "BBB."])) }
-  var session = ui.Session.new((min_width + extra_width / 8, min_height + extra_height / 64))
-  _ = render(edit session, edit screen)
+  sheet = sheet_of("ABCD", ["ABCD", "AB-E", "BBB."])
+  var window = Window.new(sheet, (least_width + extra_width / 8, least_height + extra_height / 64))
   for key in keys {
-    session.send_keys(typed[key])
-    rows = render(edit session, edit screen).runs()
+    window.press(typed[key])
+    rows = window.frame.runs()
     expect rows[..rows.size - 3].sum(row => row.count(run => run.style.reverse)) == 1
   }
 }
 
 test "the end of a long name shows while it's typed" {
   keys = "a{enter}Akosua Frimpomaa Asante"
-  expect ui.highlighted_text(frame_after(Sheet.new(), keys)).trim() == "rimpomaa Asante_"
+  expect window_after(Sheet.new(), keys).text_at_cursor() == "rimpomaa Asante_"
   expect lines_after(Sheet.new(), keys + "{enter}b")[4] == "1 Akosua Frimpoma… b 0/1"
 }
 
@@ -661,9 +614,7 @@ test "a paste in place of a second answer changes nothing, and says so" {
 }
 
 test "a screen of any size can be drawn" (width: u8, height: u8) {
-  var screen = Screen { app: App.new(large_sheet()) }
-  var session = ui.Session.new((Int(width), Int(height)))
-  _ = render(edit session, edit screen)
+  _ = Window.new(large_sheet(), (Int(width), Int(height)))
 }
 
 test "however the grid is scrolled, each count and mark is with its own question or pupil" (
@@ -676,8 +627,7 @@ test "however the grid is scrolled, each count and mark is with its own question
   app.perform(:move_by(sheet.pupils.size, 0))
   app.perform(:go_to_start)
   app.perform(:move_by(-Int(rows_up % 41), Int(columns_right % 13)))
-  var screen = Screen { app }, session = ui.Session.new((80, 24))
-  lines = render(edit session, edit screen).text().lines().map(line => squeezed(line))
+  lines = Window.showing(Screen { app }).lines()
 
   // The columns in view are read off the screen's own headings.
   columns = lines[1].words()
