@@ -1,11 +1,19 @@
-import ./examples { likely_class, model_mark, sheet_of, squeezed }
+import io
+import ./examples { likely_class, model_mark, sample_class, sheet_of, squeezed }
+import ./keyboard { ctrl_e, ctrl_f, ctrl_k, ctrl_q, ctrl_w, enter, left, right }
+import ./main
+import ./program { save_quiz }
+import ./review
 import ./sheet { Question }
+import ./storage
+
+with main
 
 fn lines(sheet: Sheet) -> List<Text> { write(sheet).lines().map(line => squeezed(line)) }
 
 // Pupils with no names, who have these marks out of six and blanks for the rest.
 fn class_with(marks: [Size]) -> Sheet {
-  rows = marks.map(right => "ABCDAB"[..right].pad_end(6, '-'))
+  rows = marks.map(earned => "ABCDAB"[..earned].pad_end(6, '-'))
   sheet_of("ABCDAB", rows.map(row => row[..]))
 }
 
@@ -72,4 +80,68 @@ fn model_lines(sheet: Sheet) -> List<Text> {
 test "the group for any class agrees with a slow model" (seed: u64) {
   sheet = likely_class(seed)
   expect lines(sheet) == model_lines(sheet)
+}
+
+// Runs the program, types the keys and exports.
+fn catch_up_after(keys: Str) -> List<Text> {
+  Stdin.after(1s, "{keys}{ctrl_e}{ctrl_q}")
+  expect main.main() == 0
+  review.section(io.read_text("quiz/review.txt"), "Catch-up group")
+}
+
+test "the sample class's catch-up group follows a corrected key, and then a withdrawal" {
+  run_as_written()
+  save_quiz(sample_class())
+  expect catch_up_after("{ctrl_f}{ctrl_f}{ctrl_k}a") == [
+    "2 Nii Boateng 3/12",
+    "10 Kwame Agyei 3/12",
+    "18 Dzifa Tetteh 5/12",
+    "23 Issah Asante 5/12",
+    "25 Selorm Agbeko 3/12",
+    "26 Kwesi Agbeko 5/12",
+    "27 Fuseini Alhassan 4/12",
+    "31 Fuseini Boateng 4/12",
+  ]
+
+  // The first flag is on Q2.
+  expect catch_up_after(ctrl_f + ctrl_w) == [
+    "2 Nii Boateng 2/11",
+    "10 Kwame Agyei 2/11",
+    "18 Dzifa Tetteh 4/11",
+    "23 Issah Asante 4/11",
+    "25 Selorm Agbeko 2/11",
+    "26 Kwesi Agbeko 4/11",
+    "27 Fuseini Alhassan 3/11",
+    "31 Fuseini Boateng 3/11",
+    "7 more pupils are under half marks.",
+  ]
+}
+
+test "the catch-up group has only full rows under half marks, and nobody if the test is out of 0" {
+  run_as_written()
+  rows = "Ama{enter}abcdab{enter}Kofi{enter}ab----{enter}Esi{enter}a-----{enter}Yaw{enter}abc---{enter}{enter}------{enter}Abena{enter}ba"
+  expect catch_up_after("abcdab{enter}{rows}") == ["2 Kofi 2/6", "3 Esi 1/6", "5 0/6"]
+
+  // Each run opens at Abena's Q3.
+  expect catch_up_after(right + (right + ctrl_w).repeat(2)) == ["3 Esi 1/4", "5 0/4"]
+  expect catch_up_after(right + ctrl_w + (left + ctrl_w).repeat(3)) == ["None."]
+  expect storage.load("quiz").questions.all(question => question.is_withdrawn)
+}
+
+test "with nine under half marks, the catch-up group's places go to the lowest eight" {
+  run_as_written()
+  rows = [1, 2, 0, 6, 1, 1, 0, 1, 0, 1].map(
+    marks => "{enter}{enter}" + "abcdab"[..marks].pad_end(6, '-')
+  )
+  expect catch_up_after("abcdab" + rows.join("")) == [
+    "1 1/6",
+    "3 0/6",
+    "5 1/6",
+    "6 1/6",
+    "7 0/6",
+    "8 1/6",
+    "9 0/6",
+    "10 1/6",
+    "1 more pupil is under half marks.",
+  ]
 }

@@ -113,7 +113,7 @@ test "any sheet has a review, even an empty one" (sheet: Sheet) {
 }
 
 // The lines under a heading, as far as the next blank one.
-fn section(review: Str, title: Str) -> List<Text> {
+pub fn section(review: Str, title: Str) -> List<Text> {
   rest = review.cut_text("\n{heading(title)}").1 else panic("there's no such heading")
   rest.cut_text("\n\n").0.lines().map(line => squeezed(line))
 }

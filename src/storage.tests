@@ -1,44 +1,46 @@
-// These tests run whole copies of the program on a simulated machine.
-import file_details
+// These tests run the whole program, to see how it reads and saves the answers.
+import unix
 import server/scenarios {
-  HostProcess, becomes_true, power_loss, read_file, remove_file, set_disk_fault, start_command,
-  wait, write_file,
+  becomes_true, power_loss, read_file, remove_file, set_disk_fault, wait, write_file,
 }
-import extra/tui
-import ./examples { sample_file, sheet_of, squeezed }
-import ./keyboard { ctrl_c, ctrl_d, ctrl_e, ctrl_q, ctrl_z, enter, up }
+import ./examples { sample_file, sheet_of }
+import ./keyboard { ctrl_c, ctrl_d, ctrl_q, ctrl_z, enter, up }
 import ./main
+import ./program { Happenings, live_through, open_quiz, open_with_ama, save_quiz }
 import ./sheet { Pupil }
 
-fn open_quiz() -> HostProcess {
-  program = start_command("quiz", has_terminal: true)
-  expect becomes_true(1s, () => program.terminal_output().contains("Key"))
-  program
+// Reading
+
+test "a file that isn't a valid sheet is left alone" with main {
+  run_as_written()
+  contents = each(
+    "",
+    "shopping list",
+    `{}`,
+    `{"questions":[{"key":"a"}],"pupils":[{"answers":[]}]}`,
+    `{"questions":[{"key":"blank"}],"pupils":[]}`,
+    `{"questions":[{"key":"a","second":"a"}],"pupils":[]}`,
+    `{"questions":[{"key":"a","corrected_from":"a"}],"pupils":[]}`,
+    `{"questions":[],"pupils":[],"comments":"from a later version"}`,
+  )
+  io.make_folders("quiz")
+  io.save("quiz/answers.json", contents)
+  Stdin.after(1s, "a{ctrl_q}")
+  expect main.main() == 1 and io.read_text("quiz/answers.json") == contents
+  expect Log.lines.any(line => line.contains("left alone"))
 }
 
-// All that the screen says, on one line.
-fn shown_by(program: HostProcess) -> Text {
-  var screen = tui.Pane.new(80, 24, 0)
-  _ = screen.push(program.terminal_output())
-  squeezed(screen.frame(0).text())
+test "answers that can't be read aren't taken for a new test" with main {
+  run_as_written()
+  save_quiz(sheet_of("AB", ["CD"]))
+  Fs.denied = ["quiz/answers.json"]
+  Stdin.after(1s, "a{ctrl_q}")
+  expect main.main() == 1 and Log.lines.any(line => line.contains("can't read the answers"))
+  Fs.denied = []
+  expect load("quiz") == sheet_of("AB", ["CD"])
 }
 
-test "a test that's open can't be opened again until that run has ended" with scenarios {
-  scenarios.run(main.main, autostart: false, () => {
-    first = open_quiz()
-    first.type_text("ab")
-    second = start_command("quiz", has_terminal: true)
-    second.type_text("ddd{ctrl_q}")
-    expect second.wait_for_exit(1s) == 1
-
-    first.type_text(ctrl_q)
-    expect first.wait_for_exit(1s) == 0
-    third = open_quiz()
-    third.type_text("{enter}cd{ctrl_q}")
-    expect third.wait_for_exit(1s) == 0
-    expect read_file("quiz/answers.json") == encode(sheet_of("AB", ["CD"]))
-  })
-}
+// Saving during a run
 
 test "what was typed a second before a power cut survives it" with scenarios {
   scenarios.run(main.main, autostart: false, () => {
@@ -46,18 +48,6 @@ test "what was typed a second before a power cut survives it" with scenarios {
     wait(1s)
     power_loss()
     expect read_file("quiz/answers.json") == encode(sheet_of("AB", ["CD"]))
-  })
-}
-
-test "a save that fails is reported, and tried again until it works" with scenarios {
-  scenarios.run(main.main, autostart: false, () => {
-    program = open_quiz()
-    set_disk_fault(:full)
-    program.type_text("ab")
-    expect becomes_true(1s, () => program.terminal_output().contains("NOT SAVED"))
-    set_disk_fault(:ok)
-    wait(1s)
-    expect read_file("quiz/answers.json") == encode(sheet_of("AB", []))
   })
 }
 
@@ -74,6 +64,48 @@ test "typing without a pause doesn't put off the save" with scenarios {
       read_file("quiz/answers.json") == encode(sheet_of("A".repeat(keys), []))
     }
   })
+}
+
+test "a save that fails is reported, and tried again until it works" with scenarios {
+  scenarios.run(main.main, autostart: false, () => {
+    program = open_quiz()
+    set_disk_fault(:full)
+    program.type_text("ab")
+    expect becomes_true(1s, () => program.terminal_output().contains("NOT SAVED"))
+    set_disk_fault(:ok)
+    wait(1s)
+    expect read_file("quiz/answers.json") == encode(sheet_of("AB", []))
+  })
+}
+
+test "answers that can't be saved are flagged on the screen, and printed at the end" with main {
+  run_as_written()
+  io.make_folders("quiz")
+  Fs.free_bytes = 0
+  Stdin.after(1s, "ab")
+  Stdin.after(3s, ctrl_q)
+  expect main.main() == 1
+  expect Stdout.out.contains("NOT SAVED") and Stdout.out.contains(encode(sheet_of("AB", [])))
+}
+
+test "an edit that's undone after its save failed doesn't stay in the file" with main {
+  run_as_written()
+  sheet = sheet_of("AB", ["CD"])
+  save_quiz(sheet)
+
+  // Count the disk's changes at the start, so that the failure comes after them.
+  before_start = Fs.changes_tried
+  _ = lock("quiz")
+  at_start = Fs.changes_tried - before_start
+
+  // Whichever step of the save fails. The last comes after the file has been replaced.
+  Fs.failing_changes = [at_start + each(0..8)]
+
+  // The pupil is removed, and brought back before the save is tried again.
+  Stdin.after(1s, "{up}{ctrl_d}")
+  Stdin.after(1700ms, ctrl_z)
+  Stdin.after(5s, ctrl_q)
+  expect main.main() == 0 and load("quiz") == sheet
 }
 
 test "whatever fails, the file is a sheet that was on the screen, and the last one if it exits with 0"
@@ -115,12 +147,47 @@ test "another test's answers that take this one's place aren't saved over" with 
   })
 }
 
-// Types the key and Ama's row, and waits until they've been saved.
-fn open_with_ama() -> HostProcess {
-  program = open_quiz()
-  program.type_text("abcd{enter}Ama{enter}abcd{enter}")
-  wait(1s)
-  program
+test "whatever happens to the file, a run saves over its own work and nobody else's" (
+  happenings: Happenings,
+) with scenarios {
+  scenarios.run(main.main, autostart: false, () => {
+    program = open_quiz()
+    (keys, theirs) = live_through(program, happenings)
+    program.type_text("b{ctrl_q}")
+    mine = encode(sheet_of("A".repeat(keys) + "B", []))
+    expect program.wait_for_exit(1s) == if theirs is none { 0 } else { 1 }
+    expect read_file("quiz/answers.json") == (theirs else mine)
+    expect theirs is none or program.terminal_output().contains(mine)
+  })
+}
+
+// Leaving
+
+test "Ctrl-Q saves and quits, the terminal is put back, and the next run carries on" with main {
+  // If the key were lost, the program would rightly keep running.
+  run_as_written()
+  Stdin.after(1s, "abc{enter}{enter}ab{ctrl_q}")
+  expect main.main() == 0 and Terminal.mode is :normal
+  expect load("quiz") == sheet_of("ABC", ["AB."])
+
+  Stdin.after(1s, "d{ctrl_q}")
+  expect main.main() == 0 and load("quiz") == sheet_of("ABC", ["ABD"])
+}
+
+test "Ctrl-C isn't a success, but the work is saved" with main {
+  run_as_written()
+  Stdin.after(1s, "ab{ctrl_c}")
+  expect main.main() == 130 and load("quiz") == sheet_of("AB", [])
+}
+
+test "after SIGTERM or a hangup, the terminal is put back and the work is saved" with main {
+  run_as_written()  // If the signal were lost, the program would rightly keep running.
+  signal = each(unix.SignalKind.term, unix.SignalKind.hup)
+  Stdin.after(1s, "ab")
+  Signals.after(1100ms, signal)
+  _ = main.main()
+  expect Terminal.mode is :normal and Signals.exit_signal == signal
+  expect load("quiz") == sheet_of("AB", [])
 }
 
 fn ama_saved() -> Text {
@@ -206,101 +273,6 @@ test "leaving just after a save has failed at any step loses nothing to a power 
   })
 }
 
-test "an export leaves alone another test that has taken the folder's name" with scenarios {
-  scenarios.run(main.main, autostart: false, () => {
-    first = open_with_ama()
-    io.rename("quiz", "old")
-    open_quiz().type_text("cd{enter}Kofi{enter}cd{ctrl_e}")
-    wait(1s)
-    (review, marks) = (io.read_text("quiz/review.txt"), io.read_text("quiz/marks.csv"))
-    expect review.contains("Kofi") and marks.contains("Kofi")
-
-    if each(false, true) {
-      first.type_text("Esi")
-      expect becomes_true(1s, () => first.terminal_output().contains("NOT SAVED"))
-    }
-
-    first.type_text(ctrl_e)
-    wait(1s)
-    expect read_file("quiz/review.txt") == review and read_file("quiz/marks.csv") == marks
-    expect shown_by(first)
-      .contains("Nothing was exported: answers.json was changed by something else")
-  })
-}
-
-test "a save that fails for another reason doesn't stop an export" with scenarios {
-  scenarios.run(main.main, autostart: false, () => {
-    program = open_with_ama()
-    file_details.chmod("quiz/answers.json", 0o444)
-    program.type_text("Kofi")
-    wait(1s)
-    program.type_text(ctrl_e)
-    wait(1s)
-    expect shown_by(program).contains("NOT SAVED") and shown_by(program).contains("Wrote ")
-    expect io.read_text("quiz/marks.csv").contains("Kofi")
-  })
-}
-
-type Happening =
-  | add_key
-  | undo
-  | pause
-  | disk_fails(after: FewCalls)
-  | disk_recovers
-  | file_is_replaced(is_valid: Bool)
-  | file_is_removed
-
-type FewCalls = Int where 0 <= it <= 8
-type Happenings = List<Happening> where it.size <= 12
-
-// Returns how many keys the sheet then has, and what's in the file if that's somebody else's.
-fn live_through(program: HostProcess, happenings: [Happening]) -> (Int, Text?) {
-  var keys = 0, theirs: Text? = none
-  for happening in happenings {
-    match happening {
-      :add_key => {
-        program.type_text("a")
-        keys += 1
-      }
-      :undo => {
-        program.type_text(ctrl_z)
-        keys = max(keys - 1, 0)
-      }
-      :pause => wait(1s)
-      :disk_fails(calls) => set_disk_fault(:error_after(calls), optional: true)
-      :disk_recovers => set_disk_fault(:ok)
-      :file_is_replaced(is_valid) => {
-        contents = if is_valid { encode(sheet_of("DD", ["DC"])) } else { "shopping list" }
-        write_file("quiz/answers.json", contents)
-        theirs = contents
-      }
-      :file_is_removed => {
-        remove_file("quiz/answers.json")
-        theirs = none
-      }
-    }
-
-    wait(300ms)
-  }
-
-  set_disk_fault(:ok)
-  (keys, theirs)
-}
-
-test "whatever happens to the file, a run saves over its own work and nobody else's" (
-  happenings: Happenings,
-) with scenarios {
-  scenarios.run(main.main, autostart: false, () => {
-    program = open_quiz()
-    (keys, theirs) = live_through(program, happenings)
-    program.type_text("b{ctrl_q}")
-    mine = encode(sheet_of("A".repeat(keys) + "B", []))
-    expect program.wait_for_exit(1s) == if theirs is none { 0 } else { 1 }
-    expect read_file("quiz/answers.json") == (theirs else mine)
-    expect theirs is none or program.terminal_output().contains(mine)
-  })
-}
-
 table Exit | code: Int | failed_code: Int {
   ctrl_q   | 0         | 1
   ctrl_c   | 130       | 1
@@ -326,21 +298,5 @@ test "whatever happened to the file, on leaving the sheet is in the folder or el
 
     // A folder with no answers.json opens as an empty sheet.
     expect (read_file("quiz/answers.json") else encode(Sheet.new())) == (theirs else mine)
-  })
-}
-
-test "whatever happened to the file, an export is refused just if that's somebody else's" (
-  happenings: Happenings,
-) with scenarios {
-  scenarios.run(main.main, autostart: false, () => {
-    program = open_quiz()
-    exports = ["quiz/review.txt", "quiz/marks.csv"]
-    for path in exports { write_file(path, "earlier") }
-    (_, theirs) = live_through(program, happenings)
-    program.type_text(ctrl_e)
-    wait(1s)
-    is_refused = theirs is not none
-    for path in exports { expect (read_file(path) == "earlier") == is_refused }
-    expect shown_by(program).contains(if is_refused { "Nothing was exported: " } else { "Wrote " })
   })
 }
