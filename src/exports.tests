@@ -3,10 +3,15 @@ import file_details
 import io
 import server/scenarios { becomes_true, read_file, wait, write_file }
 import ./examples { sample_class, sheet_of, squeezed }
-import ./keyboard { ctrl_a, ctrl_e, ctrl_f, ctrl_k, ctrl_l, ctrl_q, enter, left, right }
+import ./keyboard {
+  ama_and_kofi, ctrl_a, ctrl_e, ctrl_f, ctrl_k, ctrl_l, ctrl_q, end, enter, esc, f1, left, right,
+  up,
+}
 import ./main
 import ./mark_list
-import ./program { Happenings, live_through, open_quiz, open_with_ama, save_quiz, shown_by }
+import ./program {
+  Happenings, live_through, open_quiz, open_with_ama, save_quiz, shown_after, shown_by,
+}
 import ./review
 import ./storage
 
@@ -71,6 +76,45 @@ test "Ctrl-E and Ctrl-Q work while a row has an answer too many, and that row co
   Stdin.after(1s, "abcd{enter}Ama{enter}aabcd{enter}{ctrl_e}{enter}Kofi{enter}abcdd{ctrl_q}")
   expect main.main() == 0 and io.read_text("quiz/marks.csv").ends_with("\n1,Ama,1,4,25,1\n")
   expect storage.load("quiz").pupils.map(pupil => pupil.name) == ["Ama", "Kofi"]
+}
+
+test "Ctrl-E in the help ends the stop at an answer too many" with scenarios {
+  scenarios.run(main.main, autostart: false, () => {
+    program = open_quiz()
+    expect shown_after(program, "{ama_and_kofi}{up}{end}a")
+      .contains("Row 2 has an answer too many. Check it, then press Esc.")
+    shown = shown_after(program, f1 + ctrl_e + esc)
+    expect shown.contains("Key A B") and shown.contains("Wrote review.txt and marks.csv in quiz.")
+    expect shown_after(program, enter).contains("2 Kofi c B 1/2 3 _ ")
+  })
+}
+
+test "Ctrl-K goes on waiting across the help, but not across Ctrl-E" with scenarios {
+  scenarios.run(main.main, autostart: false, () => {
+    program = open_quiz()
+    _ = shown_after(program, ama_and_kofi + enter + ctrl_k + f1 + esc)
+    corrected = shown_after(program, "c")
+    expect corrected.contains("Key A>C B ")
+    expect corrected.contains("1 Ama a B 1/2 2/2 2 Kofi C B 2/2 1/2")
+    typed = shown_after(program, "{ctrl_k}{ctrl_e}d")
+    expect typed.contains("Key A>C B ") and typed.contains(" 3 d · 1 to type")
+  })
+}
+
+test "a file that can't be written is named, with the reason" with scenarios {
+  scenarios.run(main.main, autostart: false, () => {
+    program = open_quiz()
+    io.make_folders("quiz/review.txt")
+    expect shown_after(program, ama_and_kofi + ctrl_e)
+      .contains("The review wasn't written: quiz/review.txt: it's a folder")
+    io.remove("quiz/marks.csv")
+    io.make_folders("quiz/marks.csv")
+    expect shown_after(program, ctrl_e)
+      .contains("Neither review.txt nor marks.csv was written: quiz/marks.csv: it's a folder")
+    io.remove("quiz/review.txt")
+    expect shown_after(program, ctrl_e)
+      .contains("marks.csv wasn't written: quiz/marks.csv: it's a folder")
+  })
 }
 
 test "it says so if the review can't be written" with main {

@@ -32,6 +32,9 @@ pub const ctrl_w = "\x17"
 pub const ctrl_y = "\x19"
 pub const ctrl_z = "\x1a"
 
+// Types a key and two full rows into a new test, and ends on the next pupil's name.
+pub const ama_and_kofi = "ab{enter}Ama{enter}ab{enter}Kofi{enter}cb{enter}"
+
 pub fn pasted(text: Str) -> Text { "\x1b[200~{text}\x1b[201~" }
 
 // Each byte is a key, and so is each code that ends in a capital or a tilde.

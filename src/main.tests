@@ -2,7 +2,7 @@
 import server/scenarios { read_file, start_command }
 import ./examples { class_of, sheet_of }
 import ./keyboard { ctrl_e, ctrl_f, ctrl_q, enter, esc, f1 }
-import ./program { open_quiz, save_quiz }
+import ./program { open_quiz, save_quiz, shown_by }
 
 test "it says so if there's no terminal" with main {
   Terminal.attached = false
@@ -31,6 +31,15 @@ test "a test that's open can't be opened again until that run has ended" with sc
     third.type_text("{enter}cd{ctrl_q}")
     expect third.wait_for_exit(1s) == 0
     expect read_file("quiz/answers.json") == storage.encode(sheet_of("AB", ["CD"]))
+  })
+}
+
+test "a second run says that the test is open, even if nothing has been typed" with scenarios {
+  scenarios.run(main, autostart: false, () => {
+    _ = open_quiz()
+    second = start_command("quiz", has_terminal: true)
+    expect second.wait_for_exit(1s) == 1
+    expect shown_by(second) == "checkup: that test is already open in another window"
   })
 }
 

@@ -36,6 +36,13 @@ pub fn shown_by(program: HostProcess) -> Text {
   squeezed(screen.frame(0).text())
 }
 
+// Types the keys, and waits long enough for a save.
+pub fn shown_after(program: HostProcess, keys: Str) -> Text {
+  program.type_text(keys)
+  wait(1s)
+  shown_by(program)
+}
+
 pub type Happening =
   | add_key
   | undo

@@ -1,7 +1,7 @@
 // How corrections, second answers and withdrawals look on the screen.
 import ./examples { sample_class, sheet_of }
 import ./keyboard {
-  backspace, ctrl_a, ctrl_f, ctrl_k, ctrl_w, enter, home, left, pasted, right, up,
+  ama_and_kofi, backspace, ctrl_a, ctrl_f, ctrl_k, ctrl_w, enter, home, left, pasted, right, up,
 }
 import ./sheet { Sheet }
 import ./window { lines_after, smallest, window_after }
@@ -16,6 +16,31 @@ test "after a ruling, each mark is shown beside what it was" {
     == "Q1 has the second answer C. Backspace drops it, and Esc keeps it."
   withdrawn = lines_after(sheet, "{enter}{ctrl_w}")
   expect withdrawn[4..6] == ["1 A B 1/1 2/2", "2 c B 1/1 1/2"] and withdrawn[19] == "Checkup out"
+}
+
+test "a reply that makes no ruling says why, and leaves the sheet and the cursor" {
+  var window = window_after(Sheet.new(), ama_and_kofi + enter)
+  start = copy window.screen.app
+  replies: List<(Text, Text)> = [
+    ("{ctrl_k}a", "Q1's key is already A."),
+    ("{ctrl_a}a", "Q1 already accepts A."),
+    ("{ctrl_k}x", "A key is a letter from A to E. Nothing was changed."),
+    ("{ctrl_a}x", "A second answer is a letter from A to E. Nothing was changed."),
+    (ctrl_a + up, "Nothing was changed."),
+  ]
+
+  for (keys, expected) in replies {
+    window.press(keys)
+    expect window.message() == expected
+    expect window.screen.app.sheet == start.sheet and window.screen.app.cursor == start.cursor
+  }
+}
+
+test "restoring the only withdrawn question takes the Was column away" {
+  window = window_after(Sheet.new(), ama_and_kofi + enter + ctrl_w + ctrl_w)
+  expect window.message() == "Q1 counts again. Marks: 1 up, 0 down. Average: 100% to 75%."
+  expect window.lines()[2] == "Key A B _ Mark"
+  expect window.lines()[4..6] == ["1 Ama A B 2/2", "2 Kofi c B 1/2"]
 }
 
 test "a paste in place of a second answer changes nothing, and says so" {

@@ -4,9 +4,9 @@ import server/scenarios {
   becomes_true, power_loss, read_file, remove_file, set_disk_fault, wait, write_file,
 }
 import ./examples { sample_file, sheet_of }
-import ./keyboard { ctrl_c, ctrl_d, ctrl_q, ctrl_z, enter, up }
+import ./keyboard { ama_and_kofi, ctrl_c, ctrl_d, ctrl_q, ctrl_y, ctrl_z, enter, right, up }
 import ./main
-import ./program { Happenings, live_through, open_quiz, open_with_ama, save_quiz }
+import ./program { Happenings, live_through, open_quiz, open_with_ama, save_quiz, shown_after }
 import ./sheet { Pupil }
 
 // Reading
@@ -174,6 +174,16 @@ test "Ctrl-Q saves and quits, the terminal is put back, and the next run carries
   expect main.main() == 0 and load("quiz") == sheet_of("ABC", ["ABD"])
 }
 
+test "the next run has nothing to undo" with scenarios {
+  scenarios.run(main.main, autostart: false, () => {
+    first = open_quiz()
+    first.type_text(ama_and_kofi + up.repeat(3) + right + ctrl_d + ctrl_z + ctrl_y + ctrl_q)
+    expect first.wait_for_exit(1s) == 0
+    shown = shown_after(open_quiz(), ctrl_z)
+    expect shown.contains("There's nothing to undo.") and shown.contains("2 Kofi c 0/1")
+  })
+}
+
 test "Ctrl-C isn't a success, but the work is saved" with main {
   run_as_written()
   Stdin.after(1s, "ab{ctrl_c}")
@@ -255,6 +265,18 @@ test "leaving an empty new test writes nothing" with scenarios {
     program = open_quiz()
     program.type_text(ctrl_q)
     expect program.wait_for_exit(1s) == 0 and io.list_names("quiz").is_empty()
+  })
+}
+
+test "an empty new test is printed on leaving, if another's answers have been copied in"
+    with scenarios {
+  scenarios.run(main.main, autostart: false, () => {
+    program = open_quiz()
+    write_file("quiz/answers.json", sample_file)
+    program.type_text(ctrl_q)
+    expect program.wait_for_exit(1s) == 1
+    expect program.terminal_output().contains(`{"questions":[],"pupils":[]}`)
+    expect read_file("quiz/answers.json") == sample_file.utf8()
   })
 }
 

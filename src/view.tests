@@ -2,8 +2,8 @@
 // tests and for the others of the screen.
 import ./examples { sheet_of }
 import ./keyboard {
-  backspace, ctrl_a, ctrl_c, ctrl_d, ctrl_h, ctrl_l, ctrl_q, ctrl_y, ctrl_z, delete, enter, esc,
-  every_key, f1, left, pasted, up,
+  ama_and_kofi, backspace, ctrl_a, ctrl_c, ctrl_d, ctrl_h, ctrl_l, ctrl_q, ctrl_y, ctrl_z, delete,
+  enter, esc, every_key, f1, left, pasted, right, up,
 }
 import ./sheet { Sheet }
 import ./window { Window, lines_after, window_after }
@@ -19,6 +19,29 @@ test "Ctrl-D removes a row, Ctrl-Z undoes that, and Ctrl-Y does it again" {
   expect lines_after(Sheet.new(), keys)[4] == "1 (next pupil) ·"
   expect lines_after(Sheet.new(), keys + ctrl_z)[4] == "1 Ama A 1/1"
   expect lines_after(Sheet.new(), keys + "{ctrl_z}{ctrl_y}")[4] == "1 (next pupil) ·"
+}
+
+test "Ctrl-D removes nothing in the spare row, and says which row it has removed" {
+  var window = window_after(Sheet.new(), ama_and_kofi + ctrl_d)
+  expect window.lines()[4..6] == ["1 Ama A B 2/2", "2 Kofi c B 1/2"]
+  expect window.message() == "Move to a pupil's row, or to a question's key, to remove it."
+  window.press(up + ctrl_d)
+  expect window.lines()[4..7] == ["1 Ama A B 2/2", "2 _ · ·", ""]
+  expect window.message() == "Removed row 2. Ctrl-Z brings it back."
+}
+
+test "Delete leaves a key alone, and Ctrl-D removes its question, which can be undone and redone" {
+  var window = window_after(Sheet.new(), ama_and_kofi + up.repeat(3) + right + delete)
+  expect window.lines()[2] == "Key A B _ Mark"
+  expect window.message() == "A question needs a key. To change it, type another letter."
+  window.press(ctrl_d)
+  expect window.message() == "Removed Q2 and its answers. Ctrl-Z brings them back."
+  expect window.lines()[5] == "2 Kofi c 0/1"
+  window.press(ctrl_z)
+  expect window.message() == "Undone. Ctrl-Y does it again."
+  expect window.lines()[5] == "2 Kofi c B 1/2"
+  window.press(ctrl_y)
+  expect window.message() == "Done again." and window.lines()[5] == "2 Kofi c 0/1"
 }
 
 test "a paste changes nothing, and says so" {

@@ -63,4 +63,10 @@ pub fn Window.lines(self) -> List<Text> { @frame.text().lines().map(line => sque
 // All that the screen says, on one line, without any scroll bar.
 pub fn Window.words(self) -> Text { squeezed(@frame.text().replace("┃", "")) }
 
+// The prompt, notice or hint above the line of keys, if it takes one line.
+pub fn Window.message(self) -> Text {
+  lines = @lines()
+  lines[lines.size - 2]
+}
+
 pub fn Window.text_at_cursor(self) -> Text { ui.highlighted_text(@frame).trim() }
