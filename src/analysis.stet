@@ -114,15 +114,10 @@ fn judge(question: Question, everyone: Tally, strongest: Tally, weakest: Tally) 
   :sound
 }
 
-// A half-typed row would rank as a weak pupil, so only the finished ones are counted.
-pub fn counted_pupils(sheet: Sheet) -> List<Pupil> {
-  sheet.pupils.filter(pupil => pupil.is_finished())
-}
-
 pub fn examine(sheet: Sheet, column: Size) -> Item {
   require column < sheet.questions.size
 
-  // The class's counts are of the finished rows.
+  // The class's counts are of the full rows.
   claim result.everyone.size == sheet.pupils.count(pupil => not pupil.answers.has(:untyped))
   claim result.everyone.right == sheet.pupils.count(
     pupil => not pupil.answers.has(:untyped)
@@ -171,7 +166,7 @@ pub fn examine(sheet: Sheet, column: Size) -> Item {
   }
 
   question = sheet.questions[column]
-  pupils = counted_pupils(sheet)
+  pupils = sheet.full_rows()
   groups = ranking.groups_for(column, sheet.questions, pupils)
   answers = pupils.map(pupil => pupil.answers[column])
   prove pupils.count(pupil => pupil.answers[column] != :blank) == sheet.pupils.count(
@@ -186,7 +181,7 @@ pub fn examine(sheet: Sheet, column: Size) -> Item {
   Item { everyone, strongest, weakest, verdict: judge(question, everyone, strongest, weakest) }
 }
 
-// `groups` and `answers` have one item for each finished row.
+// `groups` and `answers` have one item for each full row.
 fn tally_group(
   group: ranking.Group,
   groups: [ranking.Group],

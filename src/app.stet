@@ -77,7 +77,9 @@ pub fn App.new(take sheet: Sheet) -> App {
 
   // Typing only moves on, so from here it can't spoil a full row.
   claim every row, _ in result.sheet.pupils {
-    if is_full(result.sheet, row) { row < result.cursor.row }
+    if not result.sheet.questions.is_empty() and is_full(result.sheet, row) {
+      row < result.cursor.row
+    }
   }
 
   // And it skips no cell that's still to type below them.
@@ -92,7 +94,7 @@ pub fn App.new(take sheet: Sheet) -> App {
     return App { sheet, cursor: Cursor { row: key_row, column: 0 } }
   }
 
-  last_full = sheet.pupils.find_last_where(pupil => pupil.is_finished()) else key_row
+  last_full = sheet.pupils.find_last_where(pupil => pupil.is_full()) else key_row
   row = last_full + 1
   column = sheet.pupils.get(row)?.answers.find(:untyped) else name_column
   App { sheet, cursor: Cursor { row, column } }
@@ -394,7 +396,7 @@ fn App.enter(edit self) {
   if @place() is :name(_) { return @move_to(row, 0) }
 
   // A letter that was skipped shows up as a row that ends short.
-  if @sheet.pupils.get(row) is some(pupil) and not pupil.is_finished() {
+  if @sheet.pupils.get(row) is some(pupil) and not pupil.is_full() {
     missing = pupil.untyped_count().with_noun("answer", "answers")
     @warn("Row {row + 1} is short of {missing}, and won't count until it's full.")
   }

@@ -31,7 +31,7 @@ fn candidates(sheet: Sheet) -> List<Candidate> {
   out_of = highest_mark(sheet.questions)
   var found = List<Candidate>()
   for row, pupil in sheet.pupils {
-    if not pupil.is_finished() { continue }
+    if not pupil.is_full() { continue }
     earned = mark(sheet.questions, pupil.answers)
     if earned * 2 < out_of { found.push(Candidate { row, mark: earned }) }
   }

@@ -197,7 +197,7 @@ fn answer_cell(questions: [Question], pupils: [Pupil], row: Int, column: Int) ->
 }
 
 fn draw_marks(edit frame: Frame, questions: [Question], pupil: Pupil, layout: Layout, y: Int) {
-  if not pupil.is_finished() {
+  if not pupil.is_full() {
     return frame.put(
       layout.x_of(layout.end_column) + 1,
       y,
@@ -216,7 +216,7 @@ fn draw_marks(edit frame: Frame, questions: [Question], pupil: Pupil, layout: La
 fn draw_footer(edit frame: Frame, app: App, layout: Layout, top: Int) {
   answers = wording.listed_answers(app.sheet)
   verdict_y = top + 2 + answers.size
-  frame.put(0, top, "Right, out of {app.sheet.pupils.count(pupil => pupil.is_finished())}", heading)
+  frame.put(0, top, "Right, out of {app.sheet.full_row_count()}", heading)
   frame.put(0, top + 1, "Strongest|weakest", plain)
   for line, answer in answers {
     frame.put(2, top + 2 + line, wording.answer_label(answer), plain)

@@ -1,6 +1,5 @@
 // The mark list that's exported, for a spreadsheet.
 import csv
-import ./analysis { counted_pupils }
 import ./sheet { Sheet, highest_mark, mark }
 import ./wording
 
@@ -9,13 +8,13 @@ const byte_order_mark = "\u{feff}"
 
 pub fn write(sheet: Sheet) -> Text {
   out_of = highest_mark(sheet.questions)
-  class_marks = counted_pupils(sheet).map(pupil => mark(sheet.questions, pupil.answers))
+  class_marks = sheet.full_rows().map(pupil => mark(sheet.questions, pupil.answers))
 
   // The writer for people would alter some names, and the school needs them as they were typed.
   var file = csv.Writer.for_programs(',', line_ending: :lf)
   file.write_row(["Row", "Pupil", "Mark", "Out of", "Percent", "Position"])
   for row, pupil in sheet.pupils {
-    if not pupil.is_finished() {
+    if not pupil.is_full() {
       file.write_row(["{row + 1}", pupil.name, "", "", "", ""])
       continue
     }

@@ -49,7 +49,7 @@ fn entries(sheet: Sheet) -> List<Entry> {
   as_set = before_rulings(sheet.questions)
   var found = List<Entry>()
   for row, pupil in sheet.pupils {
-    if not pupil.is_finished() { continue }
+    if not pupil.is_full() { continue }
     shifts = shifts_for(sheet.questions, pupil.answers)
     if shifts.is_empty() { continue }
     (was, now) = (mark(as_set, pupil.answers), mark(sheet.questions, pupil.answers))
@@ -81,7 +81,7 @@ pub fn lines(sheet: Sheet, width: Size) -> List<Text> {
     rows.append(numbered(entry.row + 1, sheet.pupils.size, pieces, width))
   }
 
-  unfinished = sheet.pupils.count(pupil => not pupil.is_finished())
+  unfinished = sheet.unfinished_row_count()
   if unfinished > 0 {
     left_out = unfinished.with_noun("unfinished row", "unfinished rows")
     rows.append(wrapping.wrap("This list left out {left_out}.", width))

@@ -2,10 +2,9 @@
 // code that it judges.
 part of app
 
-// No row is full until the test has a question.
 spec fn is_full(sheet: Sheet, row: Int) -> Bool {
   pupil = sheet.pupils.get(row) else return false
-  not pupil.answers.is_empty() and every answer in pupil.answers { answer != :untyped }
+  every answer in pupil.answers { answer != :untyped }
 }
 
 // The spare row begins with its name, and a pupil's goes on at its first untyped cell.

@@ -98,7 +98,7 @@ fn marks(sheet: Sheet) -> Text {
   if sheet.has_rulings() { rows[0].push("Before rulings") }
   for row, pupil in sheet.pupils {
     var cells: List<Text> = ["{row + 1}", pupil.name]
-    if pupil.is_finished() {
+    if pupil.is_full() {
       cells.push(wording.mark_out_of(sheet.questions, pupil.answers))
       cells.push(
         if out_of == 0 {

@@ -65,7 +65,15 @@ pub fn Question.gives_mark(self, answer: Answer) -> Bool {
 
 pub fn Pupil.untyped_count(self) -> Size { @answers.count(answer => answer == :untyped) }
 
-pub fn Pupil.is_finished(self) -> Bool { not @answers.has(:untyped) }
+// A row that isn't full is "unfinished".
+pub fn Pupil.is_full(self) -> Bool { not @answers.has(:untyped) }
+
+// Only these count, since a half-typed row would pass for a weak pupil's.
+pub fn Sheet.full_rows(self) -> List<Pupil> { @pupils.filter(pupil => pupil.is_full()) }
+
+pub fn Sheet.full_row_count(self) -> Size { @pupils.count(pupil => pupil.is_full()) }
+
+pub fn Sheet.unfinished_row_count(self) -> Int { @pupils.size - @full_row_count() }
 
 pub fn mark(questions: [Question], answers: [Answer]) -> Size {
   require answers.size == questions.size

@@ -28,9 +28,9 @@ test "a test that was saved before there were corrections opens with none" {
   expect sample_class().questions == questions_of("BBCDAADCBBDD")
 }
 
-test "a row with a blank is finished, and one with an untyped cell isn't" {
-  expect Pupil { answers: answers_of("A-") }.is_finished()
-  expect not Pupil { answers: answers_of("A.") }.is_finished()
+test "a row with a blank is full, and one with an untyped cell isn't" {
+  expect Pupil { answers: answers_of("A-") }.is_full()
+  expect not Pupil { answers: answers_of("A.") }.is_full()
 }
 
 test "a row of the wrong length is refused" {

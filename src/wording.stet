@@ -1,5 +1,5 @@
 // Puts the findings into words.
-import ./analysis { Item, Verdict, counted_pupils }
+import ./analysis { Item, Verdict }
 import ./ranking
 import ./sheet { Answer, Question, Sheet, highest_mark, mark }
 
@@ -79,7 +79,7 @@ pub fn answer_label(answer: Answer) -> Text {
 
 // The class's average mark, unless there are no marks to be had.
 pub fn average(sheet: Sheet) -> Text? {
-  pupils = counted_pupils(sheet)
+  pupils = sheet.full_rows()
   available = pupils.size * highest_mark(sheet.questions)
   if available == 0 { return none }
   percent(pupils.sum(pupil => mark(sheet.questions, pupil.answers)), available)
@@ -87,8 +87,8 @@ pub fn average(sheet: Sheet) -> Text? {
 
 // Such as "38 pupils counted, 2 unfinished, average 61%".
 pub fn class_summary(sheet: Sheet) -> Text {
-  unfinished = sheet.pupils.count(pupil => not pupil.is_finished())
-  var text = (sheet.pupils.size - unfinished).with_noun("pupil", "pupils") + " counted"
+  unfinished = sheet.unfinished_row_count()
+  var text = sheet.full_row_count().with_noun("pupil", "pupils") + " counted"
   if unfinished > 0 { text.add(", {unfinished} unfinished") }
   if average(sheet) is some(share) { text.add(", average {share}") }
   text
@@ -116,7 +116,7 @@ pub fn mark_out_of(questions: [Question], answers: [Answer]) -> Text {
 
 // Compares the marks before and after a change to one question.
 pub fn effect_on_marks(was: Sheet, now: Sheet) -> Text {
-  changes = counted_pupils(now)
+  changes = now.full_rows()
     .map(pupil => mark(now.questions, pupil.answers) - mark(was.questions, pupil.answers))
   var text =
     "Marks: {changes.count(change => change > 0)} up, {changes.count(change => change < 0)} down."
