@@ -6,7 +6,7 @@ import unicode
 import ./analysis
 import ./sheet {
   Answer, Change, Choice, Pupil, Question, Sheet, choice_of, leads_to, leads_to_one_sheet,
-  marks_as_set, marks_earned,
+  marks_before_rulings, marks_earned,
 }
 import ./wording
 
@@ -200,11 +200,11 @@ pub fn App.perform(edit self, action: Action) {
     @sheet.pupils == old @sheet.pupils and @cursor == old @cursor
   }
 
-  // No ruling ever changes a pupil's "Was", or what that's out of.
+  // No ruling ever changes a pupil's mark before rulings, or what that's out of.
   claim if is_ruling(old self, action) {
     @sheet.questions.size == old @sheet.questions.size and every pupil in @sheet.pupils {
-      marks_as_set(@sheet.questions, pupil.answers)
-        == marks_as_set(old @sheet.questions, pupil.answers)
+      marks_before_rulings(@sheet.questions, pupil.answers)
+        == marks_before_rulings(old @sheet.questions, pupil.answers)
     }
   }
 

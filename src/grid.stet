@@ -4,7 +4,7 @@ import unicode
 import extra/tui { Frame, Style }
 import ./analysis { Item, Verdict }
 import ./app { App, Cursor, key_row, name_column }
-import ./sheet { Pupil, Question, before_rulings }
+import ./sheet { Pupil, Question, Sheet, before_rulings }
 import ./wording
 
 // The question numbers, the key and a line.
@@ -166,9 +166,7 @@ fn draw_row(edit frame: Frame, app: App, layout: Layout, row: Int, y: Int) {
     layout.put_cell(edit frame, column, y, text, under_cursor(app, row, column, style))
   }
 
-  if pupil is some(shown) {
-    draw_marks(edit frame, app.sheet.questions, shown, layout, y)
-  }
+  if pupil is some(shown) { draw_marks(edit frame, app.sheet, shown, layout, y) }
 }
 
 // Fills the width with the end of the name, since that's where the next letter goes.
@@ -196,7 +194,7 @@ fn answer_cell(questions: [Question], pupils: [Pupil], row: Int, column: Int) ->
   )
 }
 
-fn draw_marks(edit frame: Frame, questions: [Question], pupil: Pupil, layout: Layout, y: Int) {
+fn draw_marks(edit frame: Frame, sheet: Sheet, pupil: Pupil, layout: Layout, y: Int) {
   if not pupil.is_full() {
     return frame.put(
       layout.x_of(layout.end_column) + 1,
@@ -206,10 +204,10 @@ fn draw_marks(edit frame: Frame, questions: [Question], pupil: Pupil, layout: La
     )
   }
 
-  layout.put_mark(edit frame, 0, y, wording.mark_out_of(questions, pupil.answers), heading)
-  as_set = before_rulings(questions)
-  if as_set != questions {
-    layout.put_mark(edit frame, 1, y, wording.mark_out_of(as_set, pupil.answers), faint)
+  layout.put_mark(edit frame, 0, y, wording.mark_out_of(sheet.questions, pupil.answers), heading)
+  if sheet.has_rulings() {
+    mark_before_rulings = wording.mark_out_of(before_rulings(sheet.questions), pupil.answers)
+    layout.put_mark(edit frame, 1, y, mark_before_rulings, faint)
   }
 }
 

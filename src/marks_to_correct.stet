@@ -1,7 +1,7 @@
 // Which scripts to mend: the marks that the rulings have given or taken, question by question.
 import ./sheet {
-  Answer, Question, Sheet, before_rulings, earned_as_set, earns_mark, highest_mark, mark,
-  marks_as_set, marks_earned,
+  Answer, Question, Sheet, before_rulings, earned_before_rulings, earns_mark, highest_mark, mark,
+  marks_before_rulings, marks_earned,
 }
 import ./wrapping
 
@@ -10,12 +10,12 @@ pub const title = "Marks to correct"
 // A mark that was gained on one question, or lost if `marks` is -1.
 data Shift { column: Size, marks: Int }
 
-data Entry { row: Size, was: Size, now: Size, shifts: List<Shift> }
+data Entry { row: Size, before_rulings: Size, now: Size, shifts: List<Shift> }
 
 fn shifts_for(questions: [Question], answers: [Answer]) -> List<Shift> {
   require answers.size == questions.size
   claim lists_every_shift(result, questions, answers)
-  claim marks_as_set(questions, answers) + result.sum(shift => shift.marks)
+  claim marks_before_rulings(questions, answers) + result.sum(shift => shift.marks)
     == marks_earned(questions, answers)
 
   var shifts = List<Shift>()
@@ -42,18 +42,22 @@ fn entries(sheet: Sheet) -> List<Entry> {
     pupil.answers.has(:untyped)
       or result.any(entry => entry.row == row)
       or (lists_every_shift([], sheet.questions, pupil.answers)
-        and marks_as_set(sheet.questions, pupil.answers)
+        and marks_before_rulings(sheet.questions, pupil.answers)
           == marks_earned(sheet.questions, pupil.answers))
   }
 
-  as_set = before_rulings(sheet.questions)
+  questions_before_rulings = before_rulings(sheet.questions)
   var found = List<Entry>()
   for row, pupil in sheet.pupils {
     if not pupil.is_full() { continue }
     shifts = shifts_for(sheet.questions, pupil.answers)
     if shifts.is_empty() { continue }
-    (was, now) = (mark(as_set, pupil.answers), mark(sheet.questions, pupil.answers))
-    found.push(Entry { row, was, now, shifts })
+    found.push(Entry {
+      row,
+      before_rulings: mark(questions_before_rulings, pupil.answers),
+      now: mark(sheet.questions, pupil.answers),
+      shifts,
+    })
   }
 
   found
@@ -61,10 +65,12 @@ fn entries(sheet: Sheet) -> List<Entry> {
 
 // The list, as the screen and the review both give it.
 pub fn lines(sheet: Sheet, width: Size) -> List<Text> {
-  (was_out_of, out_of) = (sheet.questions.size, highest_mark(sheet.questions))
+  (out_of_before_rulings, out_of) = (sheet.questions.size, highest_mark(sheet.questions))
   var rows = List<Text>()
-  if out_of != was_out_of {
-    rows.append(wrapping.wrap("The test is now out of {out_of}, not {was_out_of}.", width))
+  if out_of != out_of_before_rulings {
+    rows.append(
+      wrapping.wrap("The test is now out of {out_of}, not {out_of_before_rulings}.", width)
+    )
   }
 
   listed = entries(sheet)
@@ -72,7 +78,7 @@ pub fn lines(sheet: Sheet, width: Size) -> List<Text> {
   for entry in listed {
     name = sheet.pupils[entry.row].name
     var pieces: List<Text> = if name.is_blank() { [] } else { [name] }
-    pieces.push("{entry.was}/{was_out_of} to {entry.now}/{out_of}")
+    pieces.push("{entry.before_rulings}/{out_of_before_rulings} to {entry.now}/{out_of}")
     for at, shift in entry.shifts {
       comma = if at < entry.shifts.size - 1 { "," } else { "" }
       pieces.push("Q{shift.column + 1} {if shift.marks > 0 { "+1" } else { "-1" }}{comma}")
@@ -104,7 +110,7 @@ fn numbered(number: Int, last_number: Int, pieces: [Text], width: Size) -> List<
 spec fn shift_on(column: Int, questions: [Question], answers: [Answer]) -> Int {
   question = questions.get(column) else return 0
   answer = answers.get(column) else return 0
-  Int(earns_mark(question, answer)) - Int(earned_as_set(question, answer))
+  Int(earns_mark(question, answer)) - Int(earned_before_rulings(question, answer))
 }
 
 // They're just the questions where a mark has been gained or lost, in order.
@@ -122,7 +128,7 @@ spec fn is_entry_for(entry: Entry, questions: [Question], answers: [Answer]) -> 
   not answers.has(:untyped)
     and not entry.shifts.is_empty()
     and lists_every_shift(entry.shifts, questions, answers)
-    and entry.was == marks_as_set(questions, answers)
+    and entry.before_rulings == marks_before_rulings(questions, answers)
     and entry.now == marks_earned(questions, answers)
-    and entry.was + entry.shifts.sum(shift => shift.marks) == entry.now
+    and entry.before_rulings + entry.shifts.sum(shift => shift.marks) == entry.now
 }

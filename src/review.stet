@@ -93,7 +93,7 @@ fn table_row(take label: Text, take cells: List<Text>) -> List<Text> {
 
 fn marks(sheet: Sheet) -> Text {
   out_of = highest_mark(sheet.questions)
-  as_set = before_rulings(sheet.questions)
+  questions_before_rulings = before_rulings(sheet.questions)
   var rows: List<List<Text>> = [["Row", "Pupil", "Mark", "Percent"]]
   if sheet.has_rulings() { rows[0].push("Before rulings") }
   for row, pupil in sheet.pupils {
@@ -107,7 +107,9 @@ fn marks(sheet: Sheet) -> Text {
           wording.percent(mark(sheet.questions, pupil.answers), out_of)
         }
       )
-      if sheet.has_rulings() { cells.push(wording.mark_out_of(as_set, pupil.answers)) }
+      if sheet.has_rulings() {
+        cells.push(wording.mark_out_of(questions_before_rulings, pupil.answers))
+      }
     } else {
       cells.push("unfinished")
     }

@@ -95,8 +95,8 @@ pub fn highest_mark(questions: [Question]) -> Size {
   questions.count(question => not question.is_withdrawn)
 }
 
-// The questions as they were set: under their first keys, with no second answers and none
-// withdrawn.
+// The questions under their first keys, with no second answers and none withdrawn. The screen heads
+// the mark for these "Was".
 pub fn before_rulings(questions: [Question]) -> List<Question> {
   claim result.size == questions.size
   claim every at, question in result {
@@ -113,7 +113,7 @@ pub fn Sheet.has_rulings(self) -> Bool {
       or question.is_withdrawn
   )
 
-  @questions != before_rulings(@questions)
+  @questions.any(question => question != Question { key: question.first_key() })
 }
 
 pub spec fn earns_mark(question: Question, answer: Answer) -> Bool {
@@ -127,20 +127,19 @@ pub spec fn marks_earned(questions: [Question], answers: [Answer]) -> Int {
 }
 
 // Whether the answer would earn a mark under the first key, with no other ruling.
-pub spec fn earned_as_set(question: Question, answer: Answer) -> Bool {
+pub spec fn earned_before_rulings(question: Question, answer: Answer) -> Bool {
   answer == (question.corrected_from else question.key)
 }
 
-// A pupil's "Was".
-pub spec fn marks_as_set(questions: [Question], answers: [Answer]) -> Int {
+pub spec fn marks_before_rulings(questions: [Question], answers: [Answer]) -> Int {
   range_list(0, questions.size)
-    .count(at => at < answers.size and earned_as_set(questions[at], answers[at]))
+    .count(at => at < answers.size and earned_before_rulings(questions[at], answers[at]))
 }
 
-// The "Was" that's shown is the one that App.perform claims no ruling changes.
-pub proof fn was_is_the_mark_as_set(questions: [Question], answers: [Answer]) {
+// The mark before rulings that's shown is the one that App.perform claims no ruling changes.
+pub proof fn mark_before_rulings_is_right(questions: [Question], answers: [Answer]) {
   require answers.size == questions.size
-  claim mark(before_rulings(questions), answers) == marks_as_set(questions, answers)
+  claim mark(before_rulings(questions), answers) == marks_before_rulings(questions, answers)
   claim highest_mark(before_rulings(questions)) == questions.size
 }
 
