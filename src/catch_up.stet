@@ -1,6 +1,7 @@
 // Which pupils to take aside and teach again: those with the lowest marks under half.
 import unicode
 import ./sheet { Sheet, highest_mark, mark, marks_earned }
+import ./wording
 
 pub const title = "Catch-up group"
 
@@ -10,7 +11,7 @@ const places = 8
 data Candidate { row: Size, mark: Size }
 
 // Those who have a place, and how many others are under half marks.
-data Group { members: List<Candidate>, left_out: Size }
+data Selection { members: List<Candidate>, left_out: Size }
 
 fn candidates(sheet: Sheet) -> List<Candidate> {
   claim every candidate in result {
@@ -40,7 +41,7 @@ fn candidates(sheet: Sheet) -> List<Candidate> {
 }
 
 // Pupils with equal marks are never parted, so a tie that doesn't fit is left out whole.
-fn choose(sheet: Sheet) -> Group {
+fn choose(sheet: Sheet) -> Selection {
   claim result.members.size <= 8
   claim every member in result.members {
     is_under_half(sheet, member.row) and member.mark == mark_in(sheet, member.row)
@@ -65,7 +66,7 @@ fn choose(sheet: Sheet) -> Group {
   }
 
   under_half = candidates(sheet)
-  if under_half.size <= places { return Group { members: under_half, left_out: 0 } }
+  if under_half.size <= places { return Selection { members: under_half, left_out: 0 } }
 
   // Find the lowest mark whose pupils don't all fit.
   var cut = 0
@@ -76,21 +77,25 @@ fn choose(sheet: Sheet) -> Group {
   }
 
   members = under_half.filter(candidate => candidate.mark < cut)
-  Group { members, left_out: under_half.size - members.size }
+  Selection { members, left_out: under_half.size - members.size }
 }
 
-// The review's section, which is empty if nobody is under half marks.
+// The review's section.
 pub fn write(sheet: Sheet) -> Text {
-  group = choose(sheet)
+  selection = choose(sheet)
+  if selection.members.is_empty() and selection.left_out == 0 { return "{wording.empty_list}\n" }
+
   out_of = highest_mark(sheet.questions)
   var rows = List<List<Text>>()
-  for member in group.members {
+  for member in selection.members {
     rows.push(["{member.row + 1}", sheet.pupils[member.row].name, "{member.mark}/{out_of}"])
   }
 
   var text = unicode.format_table(rows, [:right, :left, :right])
-  if group.left_out > 0 {
-    text.add("{group.left_out.with_noun("more pupil is", "more pupils are")} under half marks.\n")
+  if selection.left_out > 0 {
+    text.add(
+      "{selection.left_out.with_noun("more pupil is", "more pupils are")} under half marks.\n"
+    )
   }
 
   text

@@ -52,7 +52,7 @@ test "a name that's longer than the page is wide isn't cut" {
   expect lines(sheet) == ["1 {name} 0/6"]
 }
 
-// The section, worked out from the notes by giving out the places a whole mark at a time.
+// The section, worked out from README.md by giving out the places a whole mark at a time.
 fn model_lines(sheet: Sheet) -> List<Text> {
   var entries = List<(Int, Text)>(), waiting = 0
   for level in 0..=sheet.questions.size {
@@ -72,6 +72,7 @@ fn model_lines(sheet: Sheet) -> List<Text> {
   }
 
   var section = entries.sorted().map(entry => entry.1)
+  if section.is_empty() and waiting == 0 { section.push("None.") }
   if waiting == 1 { section.push("1 more pupil is under half marks.") }
   if waiting > 1 { section.push("{waiting} more pupils are under half marks.") }
   section

@@ -1,5 +1,7 @@
 // The words of the help page. They fit a window of 80 by 24, and scroll in a smaller one.
 import extra/term_ui as ui
+import ./analysis
+import ./ranking
 
 const typing_keys: List<Text> = [
   "A to E       an answer",
@@ -26,10 +28,13 @@ const commands: List<Text> = [
 const reading =
   "Wrong answers are in lower case. D>A is a corrected key. \"Was\" is the mark before any ruling. "
     + "Under a question, 9|2 means 9 of the strongest and 2 of the weakest: "
-    + "the top and bottom 27% on the other questions. Ties stay together."
+    + "the top and bottom {ranking.end_percent}% on the other questions. Ties stay together."
 
 const flags: List<(Text, Text)> = [
-  ("KEY?", "Most of the strongest chose the same other letter. Needs 20 responses."),
+  (
+    "KEY?",
+    "Most of the strongest chose the same other letter. Needs {analysis.min_responses_to_doubt_key} responses.",
+  ),
   (
     "trap",
     "Misleading: a wrong letter drew many pupils, or the weakest did better and at least two of the strongest missed it.",

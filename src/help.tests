@@ -9,6 +9,11 @@ test "the help fits a usual terminal, and keys typed there don't reach the grid"
   expect lines_after(Sheet.new(), "a?b{esc}c")[2] == "Key A C _ Mark"
 }
 
+test "the help gives the size of the groups, and the responses that a doubt needs" {
+  words = window_after(Sheet.new(), f1).words()
+  expect words.contains("the top and bottom 27% on") and words.contains("Needs 20 responses.")
+}
+
 test "wherever the cursor is, the line of keys names a key that opens the help, and so does F1" {
   keys = "ab{enter}{enter}c{home}"
     + up.repeat(each(0..=1))

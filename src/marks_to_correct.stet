@@ -3,6 +3,7 @@ import ./sheet {
   Answer, Question, Sheet, before_rulings, earned_before_rulings, earns_mark, highest_mark, mark,
   marks_before_rulings, marks_earned,
 }
+import ./wording
 import ./wrapping
 
 pub const title = "Marks to correct"
@@ -74,7 +75,7 @@ pub fn lines(sheet: Sheet, width: Size) -> List<Text> {
   }
 
   listed = entries(sheet)
-  if listed.is_empty() { rows.push("None.") }
+  if listed.is_empty() { rows.push(wording.empty_list) }
   for entry in listed {
     name = sheet.pupils[entry.row].name
     var pieces: List<Text> = if name.is_blank() { [] } else { [name] }

@@ -19,7 +19,7 @@ pub fn write(test_name: Str, sheet: Sheet) -> Text {
     heading("Questions to look at") + flagged(items),
     heading("Rulings") + rulings(sheet.questions),
     heading(marks_to_correct.title) + joined(marks_to_correct.lines(sheet, line_width)),
-    heading(catch_up.title) + or_none(catch_up.write(sheet)),
+    heading(catch_up.title) + catch_up.write(sheet),
   ]
 
   answers = wording.listed_answers(sheet)
@@ -39,7 +39,7 @@ fn joined(rows: [Text]) -> Text { rows.map(row => "{row}\n").join("") }
 fn paragraph(text: Str) -> Text { joined(wrapping.wrap(text, line_width)) }
 
 fn or_none(take text: Text) -> Text {
-  if text.is_empty() { "None.\n" } else { text }
+  if text.is_empty() { "{wording.empty_list}\n" } else { text }
 }
 
 fn flagged(items: [Item]) -> Text {

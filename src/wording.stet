@@ -12,6 +12,9 @@ pub const method =
 pub const not_judged =
   "Not judged yet: that takes {analysis.min_pupils_to_judge} pupils with full rows."
 
+// What a list says in place of its entries, if it has none.
+pub const empty_list = "None."
+
 // What goes under a question in the grid.
 pub table tag(verdict: Verdict) -> Str {
   :withdrawn       => "out"
