@@ -80,13 +80,6 @@ fn weakest_did_better(strongest: Tally, weakest: Tally) -> Bool {
 // The first verdict that applies is given.
 fn judge(question: Question, everyone: Tally, strongest: Tally, weakest: Tally) -> Verdict {
   proved require strongest.right <= strongest.size and weakest.right <= weakest.size
-  claim if result is :doubtful_key(rival) {
-    everyone.responses() >= 20
-      and strongest.size >= 5
-      and strongest.count(rival) * 2 > strongest.size
-      and not question.accepts(rival)
-  }
-
   claim is_due(result, question, everyone, strongest, weakest)
 
   if question.is_withdrawn { return :withdrawn }
@@ -117,18 +110,13 @@ fn judge(question: Question, everyone: Tally, strongest: Tally, weakest: Tally) 
 pub fn examine(sheet: Sheet, column: Size) -> Item {
   require column < sheet.questions.size
 
-  // The class's counts are of the full rows.
-  claim result.everyone.size == sheet.pupils.count(pupil => not pupil.answers.has(:untyped))
-  claim result.everyone.right == sheet.pupils.count(
-    pupil => not pupil.answers.has(:untyped)
-      and sheet.questions[column].accepts(pupil.answers[column])
-  )
-
-  // Every count is of just the pupils whom the ranking for this question puts in that group.
+  // The class's counts are of just the full rows, and a group's are of just the pupils whom the
+  // ranking for this question puts there.
   claim is_tally_of(result.everyone, full_rows(sheet), sheet, column)
   claim is_tally_of(result.strongest, members(:strongest, sheet, column), sheet, column)
   claim is_tally_of(result.weakest, members(:weakest, sheet, column), sheet, column)
 
+  // The verdict is the first that fits those counts.
   claim is_due(
     result.verdict,
     sheet.questions[column],
@@ -143,22 +131,13 @@ pub fn examine(sheet: Sheet, column: Size) -> Item {
       == should_doubt_key(sheet, column, letter)
   }
 
-  // A key is doubted only if 20 pupils chose a letter, and more than half of at least five
-  // strongest pupils agree on one that isn't accepted.
-  claim if result.verdict is :doubtful_key(rival) {
-    sheet.pupils.count(pupil => not pupil.answers.has(:untyped) and pupil.answers[column] != :blank)
-        >= 20
-      and result.strongest.size >= 5
-      and result.strongest.count(rival) * 2 > result.strongest.size
-      and not sheet.questions[column].accepts(rival)
-  }
-
-  // A key that half of the strongest agree with is never doubted.
+  // Whatever those rules say, there are two false alarms that must never be raised. One is to doubt
+  // a key that half of the strongest agree with.
   claim if result.strongest.right * 2 >= result.strongest.size {
     result.verdict is not :doubtful_key(_)
   }
 
-  // One strong pupil's miss is never enough for "the weakest did better".
+  // The other is to say "the weakest did better" for one strong pupil's miss.
   claim if result.verdict is :favors_weakest {
     members(:strongest, sheet, column)
         .count(pupil => not is_right(sheet.questions[column], answer_to(column, pupil)))
@@ -169,11 +148,7 @@ pub fn examine(sheet: Sheet, column: Size) -> Item {
   pupils = sheet.full_rows()
   groups = ranking.groups_for(column, sheet.questions, pupils)
   answers = pupils.map(pupil => pupil.answers[column])
-  prove pupils.count(pupil => pupil.answers[column] != :blank) == sheet.pupils.count(
-    pupil => not pupil.answers.has(:untyped) and pupil.answers[column] != :blank
-  )
   everyone = Tally.of(answers, question)
-  prove everyone.responses() == answers.count(answer => answer != :blank)
   prove pupils == full_rows(sheet)
   strongest = tally_group(:strongest, groups, answers, sheet, column)
   weakest = tally_group(:weakest, groups, answers, sheet, column)

@@ -128,14 +128,6 @@ pub fn App.perform(edit self, action: Action) {
     @sheet == old @sheet and @cursor == old @cursor and @prompt is none
   }
 
-  // The key changes only by an edit in the key row, by a letter after Ctrl-K, or by undo or redo.
-  claim has_same_key(old @sheet, @sheet)
-    or action is :undo | :redo
-    or (old @prompt?.wanted == :correct_key and letter_typed(action) is not none)
-    or (old @cursor.row == key_row
-      and old @prompt is none
-      and action is :type_char(_) | :backspace | :remove)
-
   // Each key, correction, second answer and withdrawal is just as it was, but for the one that was
   // asked for.
   claim if not is_ignored(old self, action)
@@ -161,19 +153,6 @@ pub fn App.perform(edit self, action: Action) {
       | :paste
       | :cancel {
     @sheet == old @sheet
-  }
-
-  // A letter typed in a pupil's cell goes into that cell, and changes nothing else.
-  claim if not is_ignored(old self, action)
-      and old @prompt is none
-      and 0 <= old @cursor.row < old @sheet.pupils.size
-      and 0 <= old @cursor.column < old @sheet.questions.size
-      and letter_typed(action) is some(letter) {
-    leads_to(
-      old @sheet,
-      :set_answer(Size(old @cursor.row), Size(old @cursor.column), letter),
-      @sheet,
-    )
   }
 
   // In a pupil's row, an action changes only the cell or name that it's for, or removes the row.

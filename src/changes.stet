@@ -25,8 +25,10 @@ pub fn Sheet.can_apply(self, change: Change) -> Bool {
 // Makes the change, and returns the one that undoes it.
 pub fn Sheet.apply(edit self, take change: Change) -> Change {
   require @can_apply(change)
-  claim @can_apply(result)
   claim leads_to(old self, old change, self)
+
+  // Undoing any change gives back exactly the sheet that there was.
+  claim @can_apply(result)
   claim leads_to(self, result, old self)
 
   // What's done to a pupil leaves the key alone, and a ruling leaves the pupils alone.
@@ -60,17 +62,6 @@ pub fn Sheet.apply(edit self, take change: Change) -> Change {
       :insert_question(column, @questions.remove(column), answers)
     }
   }
-}
-
-// Undoing any change gives back exactly the sheet that there was.
-pub fn undo_restores(sheet: Sheet, change: Change) -> Bool {
-  require sheet.can_apply(change)
-  claim result
-
-  var edited = copy sheet
-  undo = edited.apply(change)
-  _ = edited.apply(undo)
-  edited == sheet
 }
 
 // Whether making this change to `was` gives `now`.

@@ -136,11 +136,6 @@ spec fn is_unanswered(sheet: Sheet, column: Int) -> Bool {
     and every pupil in sheet.pupils { pupil.answers[column] == :untyped }
 }
 
-spec fn has_same_key(was: Sheet, now: Sheet) -> Bool {
-  was.questions.size == now.questions.size
-    and every at in 0..was.questions.size { was.questions[at].key == now.questions[at].key }
-}
-
 // Taken last first, each step's change fits the sheet that it meets, and gives that step's sheet.
 spec fn is_trail_from(sheet: Sheet, steps: [Step]) -> Bool {
   every at, step in steps {
