@@ -14,6 +14,7 @@ pub const key_row = -1
 pub const name_column = -1
 
 const not_in_question = "Move to a question's column first."
+const paste_is_refused = "Pasted text isn't read. Please type it."
 const key_is_corrected = "Not changed. Use Ctrl-K, since this key has been corrected."
 
 // Rows and columns count pupils and questions from 0. There's a spare row below the last pupil, for
@@ -46,13 +47,17 @@ pub type Action =
   | redo
   | cancel
 
-// What the next letter will be, and for which question.
-pub data Prompt { wanted: Wanted, column: Size }
+// What the next key will do.
+pub type Mode =
+  | typing
+  // After an answer too many, typing is ignored until some other key is pressed.
+  | stopped
+  // After Ctrl-A or Ctrl-K, the next key is the reply about this question.
+  | waiting_for_second(column: Size)
+  | waiting_for_correction(column: Size)
 
-pub type Wanted = second_answer | correct_key
-
-// A message about the last action. One that stops typing stays up until some other key is pressed.
-pub data Notice { text: Text, is_warning: Bool = false, stops_typing: Bool = false }
+// A message about the last action.
+pub data Notice { text: Text, is_warning: Bool = false }
 
 // A change that undo or redo would make, where it would put the cursor, and the sheet it would
 // give.
@@ -61,19 +66,22 @@ data Step { change: Change, cursor: Cursor, sheet: ProofOnly<Sheet> }
 pub type App {
   pub readonly sheet: Sheet,
   pub readonly cursor: Cursor,
+  pub readonly mode: Mode = :typing,
   pub readonly notice: Notice? = none,
-  pub readonly prompt: Prompt? = none,
   undos: List<Step> = [],
   redos: List<Step> = [],
 }
   claim is_trail_from(@sheet, @undos) and is_trail_from(@sheet, @redos)
 
-  // So the claims on `perform` cover every edit, and all that can be undone.
+  // Typing never stops without a word.
+  claim if @mode is :stopped { @notice is not none }
+
+  // So the claims on `perform` cover every edit, every change of mode and all that can be undone.
   claim every pub method except [perform] { identical(self, App { ..old self, notice: @notice }) }
 
 // Starts where the typing left off.
 pub fn App.new(take sheet: Sheet) -> App {
-  claim result.sheet == old sheet and result.prompt is none
+  claim result.sheet == old sheet and result.mode is :typing
 
   // Typing only moves on, so from here it can't spoil a full row.
   claim every row, _ in result.sheet.pupils {
@@ -121,27 +129,25 @@ pub fn App.perform(edit self, action: Action) {
   claim if is_ignored(old self, action) {
     identical(self, old self)
   } else {
-    is_stopped(self) == is_answer_too_many(old self, action)
+    (@mode is :stopped) == is_answer_too_many(old self, action)
   }
 
-  claim if is_answer_too_many(old self, action) {
-    @sheet == old @sheet and @cursor == old @cursor and @prompt is none
-  }
+  claim if is_answer_too_many(old self, action) { @sheet == old @sheet and @cursor == old @cursor }
 
   // Each key, correction, second answer and withdrawal is just as it was, but for the one that was
   // asked for.
   claim if not is_ignored(old self, action)
-      and (old @prompt is not none or action is not :undo | :redo) {
+      and (is_waiting(old self) or action is not :undo | :redo) {
     @sheet.questions == questions_after(old self, action)
   }
 
   // A letter is taken as a ruling only straight after asking for that one, in its question's
   // column.
-  claim if not is_ignored(old self, action) and @prompt is some(prompt) {
-    prompt.column == old @cursor.column and match prompt.wanted {
-      :second_answer => action is :ask_for_second
-      :correct_key => action is :ask_for_correction
-    }
+  claim match @mode {
+    :waiting_for_second(column) => action is :ask_for_second and column == old @cursor.column
+    :waiting_for_correction(column) =>
+      action is :ask_for_correction and column == old @cursor.column
+    :typing | :stopped => true
   }
 
   // Looking around changes nothing, whatever has been flagged.
@@ -157,7 +163,7 @@ pub fn App.perform(edit self, action: Action) {
 
   // In a pupil's row, an action changes only the cell or name that it's for, or removes the row.
   claim if not is_ignored(old self, action)
-      and old @prompt is none
+      and not is_waiting(old self)
       and old @cursor.row >= 0
       and action is not :undo | :redo {
     has_pupils_after(old self, action, @sheet.pupils)
@@ -165,9 +171,9 @@ pub fn App.perform(edit self, action: Action) {
 
   // Every edit can be undone. Undo and redo each give the latest sheet that they hold, and no
   // other.
-  claim if old @prompt is none and action is :undo {
+  claim if not is_waiting(old self) and action is :undo {
     has_stepped(old @sheet, @sheet, old @undos, @undos, old @redos, @redos)
-  } else if old @prompt is none and action is :redo {
+  } else if not is_waiting(old self) and action is :redo {
     has_stepped(old @sheet, @sheet, old @redos, @redos, old @undos, @undos)
   } else {
     (@sheet == old @sheet and @undos == old @undos and @redos == old @redos)
@@ -188,26 +194,29 @@ pub fn App.perform(edit self, action: Action) {
   }
 
   // Whatever letter is offered as a second answer, to whatever question, nobody loses a mark.
-  claim if old @prompt?.wanted == :second_answer and action is :type_char(_) {
+  claim if old @mode is :waiting_for_second(_) and action is :type_char(_) {
     every pupil in @sheet.pupils {
       marks_earned(@sheet.questions, pupil.answers)
         >= marks_earned(old @sheet.questions, pupil.answers)
     }
   }
 
-  if @notice?.stops_typing == true and action is :type_char(_) | :enter | :paste { return }
+  if @mode is :stopped and action is :type_char(_) | :enter | :paste { return }
 
+  mode = replace(edit @mode, :typing)
   @notice = none
-  if @prompt.take() is some(prompt) and action is not :paste {
-    return match prompt.wanted {
-      :second_answer => @answer_for_second(prompt.column, action)
-      :correct_key => @answer_for_correction(prompt.column, action)
-    }
+  match mode {
+    :typing | :stopped => @act(action)
+    :waiting_for_second(column) => @take_reply_for_second(column, action)
+    :waiting_for_correction(column) => @take_reply_for_correction(column, action)
   }
+}
 
+// Gives the action its usual meaning.
+fn App.act(edit self, action: Action) {
   match action {
     :type_char(char) => @type_char(char)
-    :paste => @warn("Pasted text isn't read. Please type it.")
+    :paste => @warn(paste_is_refused)
     :enter => @enter()
     :backspace => @backspace()
     :clear => @clear()
@@ -215,8 +224,8 @@ pub fn App.perform(edit self, action: Action) {
     :go_to_start => @move_to(@cursor.row, name_column)
     :go_to_end => @move_to(@cursor.row, @sheet.questions.size)
     :go_to_next_flag => @go_to_next_flag()
-    :ask_for_second => @ask_for(:second_answer)
-    :ask_for_correction => @ask_for(:correct_key)
+    :ask_for_second => @ask_for_second()
+    :ask_for_correction => @ask_for_correction()
     :withdraw_or_restore => @withdraw_or_restore()
     :remove => @remove()
     :undo => @undo()
@@ -336,11 +345,8 @@ fn App.type_char(edit self, char: Char) {
       }
 
       // A letter was probably typed twice, by a trainee whose eyes are on the script.
-      @notice = Notice {
-        text: "Row {@cursor.row + 1} has an answer too many. Check it, then press Esc.",
-        is_warning: true,
-        stops_typing: true,
-      }
+      @warn("Row {@cursor.row + 1} has an answer too many. Check it, then press Esc.")
+      @mode = :stopped
     }
   }
 }
@@ -436,14 +442,13 @@ fn App.set_key(edit self, column: Size, key: Choice) {
   )
 }
 
-fn App.ask_for(edit self, wanted: Wanted) {
+fn App.ask_for_correction(edit self) {
   column = @question_at_cursor() else return @warn(not_in_question)
-  @prompt = Prompt { wanted, column }
+  @mode = :waiting_for_correction(column)
 }
 
-fn App.answer_for_correction(edit self, column: Size, action: Action) {
-  :type_char(char) = action else return @inform("Nothing was changed.")
-  key = choice_of(char) else return @warn("A key is a letter from A to E. Nothing was changed.")
+fn App.take_reply_for_correction(edit self, column: Size, reply: Action) {
+  key = letter_in(reply) else return @decline(reply, "A key")
   question = @sheet.questions[column]
   if key == question.key { return @warn("Q{column + 1}'s key is already {key.symbol}.") }
 
@@ -456,9 +461,14 @@ fn App.answer_for_correction(edit self, column: Size, action: Action) {
   )
 }
 
-fn App.answer_for_second(edit self, column: Size, action: Action) {
+fn App.ask_for_second(edit self) {
+  column = @question_at_cursor() else return @warn(not_in_question)
+  @mode = :waiting_for_second(column)
+}
+
+fn App.take_reply_for_second(edit self, column: Size, reply: Action) {
   question = @sheet.questions[column]
-  if action is :backspace | :clear and question.second is some(dropped) {
+  if reply is :backspace | :clear and question.second is some(dropped) {
     return @set_question(
       column,
       Question { ..question, second: none },
@@ -466,9 +476,7 @@ fn App.answer_for_second(edit self, column: Size, action: Action) {
     )
   }
 
-  :type_char(char) = action else return @inform("Nothing was changed.")
-  second = choice_of(char)
-    else return @warn("A second answer is a letter from A to E. Nothing was changed.")
+  second = letter_in(reply) else return @decline(reply, "A second answer")
   if question.accepts(second) {
     return @warn("Q{column + 1} already accepts {second.symbol}.")
   }
@@ -485,6 +493,19 @@ fn App.answer_for_second(edit self, column: Size, action: Action) {
     Question { ..question, second },
     "accepts {question.key.symbol} or {second.symbol}",
   )
+}
+
+fn letter_in(reply: Action) -> Choice? {
+  if reply is :type_char(char) { choice_of(char) } else { none }
+}
+
+// Says what became of a reply that isn't a letter from A to E.
+fn App.decline(edit self, reply: Action, wanted: Str) {
+  match reply {
+    :type_char(_) => @warn("{wanted} is a letter from A to E. Nothing was changed.")
+    :paste => @warn(paste_is_refused)
+    else => @inform("Nothing was changed.")
+  }
 }
 
 fn App.withdraw_or_restore(edit self) {

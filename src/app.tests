@@ -44,6 +44,13 @@ test "a row that's too long or too short is pointed out" {
     == "Row 1 is short of 1 answer, and won't count until it's full."
 }
 
+test "a message from outside doesn't end the stop at an answer too many" {
+  var app = after_typing("ab\n\nabc")
+  if each(false, true) { app.warn("It went wrong.") } else { app.inform("It went well.") }
+  app.type_text("\nKofi")
+  expect app.sheet == sheet_of("AB", ["AB"]) and app.place() == :end_of_row
+}
+
 test "typing doesn't stop for a character that's no answer, or at the end of the spare row" {
   var app = after_typing("ab\n\nab")
   (row, char) = each((0, "x"), (0, "?"), (1, "a"))
@@ -132,7 +139,7 @@ test "any other reply about a second answer changes nothing" {
   var app = class_at_first_question()
   app.accept(each("a", "x", "\n", "<", " "))
   expect app.sheet == class_at_first_question().sheet
-  expect app.prompt is none and app.notice is not none
+  expect app.mode is :typing and app.notice is not none
 }
 
 test "a question can be withdrawn and brought back" {
@@ -154,7 +161,7 @@ test "the only question can be withdrawn" {
 test "a ruling needs the cursor to be in a question" {
   var app = after_typing(each("ab", "ab\n"))
   app.perform(each(:ask_for_second, :ask_for_correction, :withdraw_or_restore))
-  expect app.notice_text() == not_in_question and app.prompt is none
+  expect app.notice_text() == not_in_question and app.mode is :typing
 }
 
 test "a new key keeps the question's rulings, unless it's the second answer" {
@@ -218,7 +225,7 @@ test "anything but a new letter after Ctrl-K changes nothing" {
     each(:type_char('c'), :type_char('x'), :type_char(' '), :backspace, :clear, :undo, :remove)
   )
   expect app.sheet == start.sheet and app.cursor == start.cursor and app.undos.size == 2
-  expect app.prompt is none and app.notice is not none
+  expect app.mode is :typing and app.notice is not none
 }
 
 test "a corrected key can't be typed over or deleted" {
@@ -327,5 +334,5 @@ test "going to a doubted key leaves it as it was" {
   var app = App.new(sheet)
   app.perform(:go_to_next_flag)
   expect app.question_at_cursor() == 0 and analysis.examine(sheet, 0).verdict == :doubtful_key(:b)
-  expect app.sheet == sheet and app.prompt is none
+  expect app.sheet == sheet and app.mode is :typing
 }

@@ -109,7 +109,7 @@ test "in any window that has the grid, the finding and the notice are shown in f
     }
 
     if window.screen.app.notice is some(notice) { expect words.contains(notice.text) }
-    if window.screen.app.prompt is not none {
+    if window.screen.app.mode is not :typing | :stopped {
       expect words.contains("Esc keeps it.") or words.contains("Esc to cancel.")
     }
   }

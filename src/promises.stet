@@ -17,29 +17,37 @@ spec fn is_first_to_type_in_row(sheet: Sheet, cursor: Cursor) -> Bool {
 
 // A letter or a blank at the end of a pupil's row.
 spec fn is_answer_too_many(app: App, action: Action) -> Bool {
-  app.prompt is none
+  not is_waiting(app)
     and 0 <= app.cursor.row < app.sheet.pupils.size
     and app.cursor.column == app.sheet.questions.size
     and (letter_typed(action) is not none or action is :type_char(' ' | '-'))
 }
 
-spec fn is_stopped(app: App) -> Bool { app.notice is some(notice) and notice.stops_typing }
-
-spec fn is_ignored(app: App, action: Action) -> Bool {
-  is_stopped(app) and action is :enter | :type_char(_) | :paste
+spec fn is_waiting(app: App) -> Bool {
+  app.mode is :waiting_for_second(_) | :waiting_for_correction(_)
 }
 
-// Whether the action asks for a ruling, answers such a prompt, or withdraws or restores a question.
+spec fn is_ignored(app: App, action: Action) -> Bool {
+  app.mode is :stopped and action is :enter | :type_char(_) | :paste
+}
+
+// Whether the action asks for a ruling, replies to such a prompt, or withdraws or restores a
+// question.
 spec fn is_ruling(app: App, action: Action) -> Bool {
-  app.prompt is not none or action is :ask_for_second | :ask_for_correction | :withdraw_or_restore
+  is_waiting(app) or action is :ask_for_second | :ask_for_correction | :withdraw_or_restore
 }
 
 // The key and the rulings after any action but undo or redo.
 spec fn questions_after(app: App, action: Action) -> [Question] {
   questions = app.sheet.questions
-  column = app.prompt?.column else app.cursor.column
+  column = if app.mode is :waiting_for_second(asked) | :waiting_for_correction(asked) {
+    asked
+  } else {
+    app.cursor.column
+  }
+
   letter = letter_typed(action)
-  if app.prompt is none and app.cursor.row == key_row {
+  if not is_waiting(app) and app.cursor.row == key_row {
     if column == questions.size {
       if letter is some(key) { return questions + [Question { key }] }
       if action is :backspace and is_unanswered(app.sheet, column - 1) {
@@ -57,7 +65,7 @@ spec fn questions_after(app: App, action: Action) -> [Question] {
 // What becomes of the one question that the cursor is in, or that was asked about.
 spec fn question_after(app: App, action: Action, question: Question) -> Question {
   letter = letter_typed(action)
-  if app.prompt?.wanted == :correct_key {
+  if app.mode is :waiting_for_correction(_) {
     if letter is some(key) {
       first = question.corrected_from else question.key
       return Question {
@@ -67,7 +75,7 @@ spec fn question_after(app: App, action: Action, question: Question) -> Question
         corrected_from: if key == first { none } else { first },
       }
     }
-  } else if app.prompt is not none {
+  } else if app.mode is :waiting_for_second(_) {
     if action is :backspace | :clear { return Question { ..question, second: none } }
     if letter is some(second) and second != question.key and question.second is none {
       return Question { ..question, second }

@@ -2,7 +2,7 @@
 import extra/term_ui as ui
 import extra/tui { Event, Style }
 import ./analysis
-import ./app { Action, App, Notice, Place, Prompt, key_row }
+import ./app { Action, App, Notice, Place, key_row }
 import ./grid { Layout, Scroll }
 import ./help
 import ./marks_to_correct
@@ -189,9 +189,9 @@ fn status_lines(app: App, width: Size) {
   ui.label(line_of_keys(app, width), style: Style { dim: true })
 }
 
-// The open question, or else the last notice, or else a hint.
+// The prompt, or else the last notice, or else a hint.
 fn message(app: App) -> (Text, Style) {
-  if app.prompt is some(prompt) { return (prompt_text(app, prompt), Style { reverse: true }) }
+  if prompt(app) is some(text) { return (text, Style { reverse: true }) }
   if app.notice is some(notice) { return (notice.text, notice_style(notice)) }
   if app.place() is :key(column) and app.sheet.questions[column].is_corrected() {
     return ("This key was corrected. Ctrl-K corrects it again.", Style {})
@@ -200,14 +200,16 @@ fn message(app: App) -> (Text, Style) {
   (hint(app.place()), Style {})
 }
 
-fn prompt_text(app: App, prompt: Prompt) -> Text {
-  Prompt { wanted, column } = prompt
-  if wanted is :correct_key {
-    "Correct key for Q{column + 1}? Type its letter, or Esc to cancel."
-  } else if app.sheet.questions[column].second is some(second) {
-    "Q{column + 1} has the second answer {second.symbol}. Backspace drops it, and Esc keeps it."
-  } else {
-    "Second answer for Q{column + 1}? Type its letter, or Esc to cancel."
+fn prompt(app: App) -> Text? {
+  match app.mode {
+    :typing | :stopped => none
+    :waiting_for_correction(column) =>
+      "Correct key for Q{column + 1}? Type its letter, or Esc to cancel."
+    :waiting_for_second(column) => if app.sheet.questions[column].second is some(second) {
+      "Q{column + 1} has the second answer {second.symbol}. Backspace drops it, and Esc keeps it."
+    } else {
+      "Second answer for Q{column + 1}? Type its letter, or Esc to cancel."
+    }
   }
 }
 
