@@ -13,6 +13,7 @@ import ./wording
 pub const key_row = -1
 pub const name_column = -1
 
+const not_a_key = "A key is a letter from A to E."
 const not_in_question = "Move to a question's column first."
 const paste_is_refused = "Pasted text isn't read. Please type it."
 const key_is_corrected = "Not changed. Use Ctrl-K, since this key has been corrected."
@@ -315,40 +316,61 @@ fn App.remove(edit self) {
 
 fn App.type_char(edit self, char: Char) {
   match @place() {
-    :name(row) => if not char.is_unsafe_to_print() { @rename(row, "{@name_at(row)}{char}") }
-    :key(column) => {
-      if @sheet.questions[column].is_corrected() { return @warn(key_is_corrected) }
-      key = choice_of(char) else return @warn("A key is a letter from A to E.")
-      @set_key(column, key)
-      @move_by(0, 1)
-    }
-    :new_question => {
-      key = choice_of(char) else return @warn("A key is a letter from A to E.")
-      answers = @sheet.pupils.map(_ => Answer.untyped)
-      @change(:insert_question(@sheet.questions.size, Question { key }, answers))
-      if not @sheet.pupils.is_empty() {
-        @warn(
-          "Added Q{@sheet.questions.size}. Each row needs an answer to it before it counts. Ctrl-Z undoes."
-        )
-      }
-
-      @move_by(0, 1)
-    }
-    :answer(row, column) => {
-      answer = answer_of(char) else return @warn("Type a letter from A to E, or Space for a blank.")
-      @set_answer(row, column, answer)
-      @move_by(0, 1)
-    }
-    :end_of_row => {
-      if answer_of(char) is none or @sheet.pupils.get(@cursor.row) is none {
-        return @warn("There are no more questions. Press Enter for the next pupil.")
-      }
-
-      // A letter was probably typed twice, by a trainee whose eyes are on the script.
-      @warn("Row {@cursor.row + 1} has an answer too many. Check it, then press Esc.")
-      @mode = :stopped
-    }
+    :name(row) => @type_in_name(row, char)
+    :key(column) => @type_over_key(column, char)
+    :new_question => @type_new_key(char)
+    :answer(row, column) => @type_answer(row, column, char)
+    :end_of_row => @type_past_end(char)
   }
+}
+
+fn App.type_in_name(edit self, row: Size, char: Char) {
+  if not char.is_unsafe_to_print() { @rename(row, "{@name_at(row)}{char}") }
+}
+
+// Mends a typing slip, and leaves no record.
+fn App.type_over_key(edit self, column: Size, char: Char) {
+  question = @sheet.questions[column]
+  if question.is_corrected() { return @warn(key_is_corrected) }
+  key = choice_of(char) else return @warn(not_a_key)
+  if key != question.key {
+    @set_question(
+      column,
+      with_key(question, key, corrected_from: none),
+      "key changed from {question.key.symbol} to {key.symbol}",
+    )
+  }
+
+  @move_by(0, 1)
+}
+
+fn App.type_new_key(edit self, char: Char) {
+  key = choice_of(char) else return @warn(not_a_key)
+  answers = @sheet.pupils.map(_ => Answer.untyped)
+  @change(:insert_question(@sheet.questions.size, Question { key }, answers))
+  if not @sheet.pupils.is_empty() {
+    @warn(
+      "Added Q{@sheet.questions.size}. Each row needs an answer to it before it counts. Ctrl-Z undoes."
+    )
+  }
+
+  @move_by(0, 1)
+}
+
+fn App.type_answer(edit self, row: Size, column: Size, char: Char) {
+  answer = answer_of(char) else return @warn("Type a letter from A to E, or Space for a blank.")
+  @set_answer(row, column, answer)
+  @move_by(0, 1)
+}
+
+fn App.type_past_end(edit self, char: Char) {
+  if answer_of(char) is none or @sheet.pupils.get(@cursor.row) is none {
+    return @warn("There are no more questions. Press Enter for the next pupil.")
+  }
+
+  // A letter was probably typed twice, by a trainee whose eyes are on the script.
+  @warn("Row {@cursor.row + 1} has an answer too many. Check it, then press Esc.")
+  @mode = :stopped
 }
 
 fn answer_of(char: Char) -> Answer? {
@@ -430,16 +452,10 @@ fn App.set_question(edit self, column: Size, question: Question, what_happens: S
   @inform("Q{column + 1} {what_happens}. {wording.effect_on_marks(was, @sheet)}")
 }
 
-// Mends a typing slip, and leaves no record.
-fn App.set_key(edit self, column: Size, key: Choice) {
-  question = @sheet.questions[column]
-  if key == question.key { return }
+// A second answer that becomes the key is dropped.
+fn with_key(question: Question, key: Choice, corrected_from: Choice?) -> Question {
   second = if question.second == key { none } else { question.second }
-  @set_question(
-    column,
-    Question { ..question, key, second },
-    "key changed from {question.key.symbol} to {key.symbol}",
-  )
+  Question { ..question, key, second, corrected_from }
 }
 
 fn App.ask_for_correction(edit self) {
@@ -452,11 +468,10 @@ fn App.take_reply_for_correction(edit self, column: Size, reply: Action) {
   question = @sheet.questions[column]
   if key == question.key { return @warn("Q{column + 1}'s key is already {key.symbol}.") }
 
-  second = if question.second == key { none } else { question.second }
   corrected_from: Choice? = if question.first_key() == key { none } else { question.first_key() }
   @set_question(
     column,
-    Question { ..question, key, second, corrected_from },
+    with_key(question, key, corrected_from),
     "key corrected from {question.key.symbol} to {key.symbol}",
   )
 }
