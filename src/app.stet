@@ -46,7 +46,9 @@ pub type Action =
   | remove
   | undo
   | redo
+  // Like any action, these two end a wait or a stop. Showing the list is up to the view.
   | cancel
+  | list_marks
 
 // What the next key will do.
 pub type Mode =
@@ -158,7 +160,8 @@ pub fn App.perform(edit self, action: Action) {
       | :go_to_end
       | :enter
       | :paste
-      | :cancel {
+      | :cancel
+      | :list_marks {
     @sheet == old @sheet
   }
 
@@ -231,7 +234,7 @@ fn App.act(edit self, action: Action) {
     :remove => @remove()
     :undo => @undo()
     :redo => @redo()
-    :cancel => {}
+    :cancel | :list_marks => {}
   }
 }
 

@@ -63,10 +63,7 @@ fn grid_page(edit screen: Screen, window_width: Size) {
     layout = Layout.new(screen.app, screen.scroll, width, height)
     screen.scroll = layout.scroll
     ui.canvas((edit frame) => grid.draw(edit frame, screen.app, layout))
-    ui.on_event(event => {
-      if event is :key(:char('l'), :ctrl) { screen.page = :marks_to_correct }
-      handle(edit screen.app, event, layout.visible_rows)
-    })
+    ui.on_event(event => handle(edit screen, event, layout.visible_rows))
   })
 
   ui.column(
@@ -97,12 +94,14 @@ fn marks_to_correct_page(edit screen: Screen, width: Size) {
   if ui.is_pressed(:escape) { screen.page = :grid }
 }
 
-fn handle(edit app: App, event: Event, page_rows: Int) -> Bool {
+fn handle(edit screen: Screen, event: Event, page_rows: Int) -> Bool {
   // A key does its own action, and nothing besides.
-  claim before App.perform(_, action) { action_for(event, page_rows) == action }
+  claim before App.perform(_, done) { action_for(event, page_rows) == done }
   claim App.perform.calls.size <= 1
 
-  app.perform(action_for(event, page_rows) else return false)
+  action = action_for(event, page_rows) else return false
+  screen.app.perform(action)
+  if action is :list_marks { screen.page = :marks_to_correct }
   true
 }
 
@@ -120,8 +119,14 @@ fn action_for(event: Event, page_rows: Int) -> Action? {
       :remove => event is :key(:char('d'), :ctrl)
       :undo => event is :key(:char('z'), :ctrl)
       :redo => event is :key(:char('y'), :ctrl)
-      :go_to_next_flag | :move_by(_, _) | :go_to_start | :go_to_end | :enter | :paste | :cancel =>
-        true
+      :go_to_next_flag
+        | :move_by(_, _)
+        | :go_to_start
+        | :go_to_end
+        | :enter
+        | :paste
+        | :cancel
+        | :list_marks => true
     }
   }
 
@@ -146,8 +151,8 @@ fn action_for(event: Event, page_rows: Int) -> Action? {
     :key(:char('d'), :ctrl) => :remove
     :key(:char('z'), :ctrl) => :undo
     :key(:char('y'), :ctrl) => :redo
-    // Ctrl-L leaves the grid, and a prompt mustn't lie in wait behind the list.
-    :key(:escape, _) | :key(:char('l'), :ctrl) => :cancel
+    :key(:char('l'), :ctrl) => :list_marks
+    :key(:escape, _) => :cancel
     else => none
   }
 }
