@@ -126,84 +126,36 @@ pub fn App.question_at_cursor(self) -> Size? {
   if @place() is :key(column) | :answer(_, column) { column } else { none }
 }
 
+// promises.stet defines the terms in these claims, in the same order.
 pub fn App.perform(edit self, action: Action) {
-  // Typing stops at an answer too many, and at nothing else. Until another key is pressed, it
-  // changes nothing, moves nothing and leaves the warning up.
-  claim if is_ignored(old self, action) {
-    identical(self, old self)
-  } else {
-    (@mode is :stopped) == is_answer_too_many(old self, action)
-  }
-
+  // The mode: typing stops at an answer too many, and a ruling waits for its letter. Typing that's
+  // ignored changes nothing, moves nothing and leaves the warning up.
+  claim @mode == mode_after(old self, action)
+  claim if is_ignored(old self, action) { identical(self, old self) }
   claim if is_answer_too_many(old self, action) { @sheet == old @sheet and @cursor == old @cursor }
 
-  // Each key, correction, second answer and withdrawal is just as it was, but for the one that was
-  // asked for.
-  claim if not is_ignored(old self, action)
-      and (is_waiting(old self) or action is not :undo | :redo) {
+  // The sheet: looking around changes nothing, and an edit changes only what it's for.
+  claim if is_looking_around(action) { @sheet == old @sheet }
+  claim if not is_undo_or_redo(old self, action) {
     @sheet.questions == questions_after(old self, action)
   }
 
-  // A letter is taken as a ruling only straight after asking for that one, in its question's
-  // column.
-  claim match @mode {
-    :waiting_for_second(column) => action is :ask_for_second and column == old @cursor.column
-    :waiting_for_correction(column) =>
-      action is :ask_for_correction and column == old @cursor.column
-    :typing | :stopped => true
-  }
+  claim if is_on_a_row(old self, action) { has_pupils_after(old self, action, @sheet.pupils) }
 
-  // Looking around changes nothing, whatever has been flagged.
-  claim if action is :go_to_next_flag
-      | :move_by(_, _)
-      | :go_to_start
-      | :go_to_end
-      | :enter
-      | :paste
-      | :cancel
-      | :list_marks {
-    @sheet == old @sheet
-  }
-
-  // In a pupil's row, an action changes only the cell or name that it's for, or removes the row.
-  claim if not is_ignored(old self, action)
-      and not is_waiting(old self)
-      and old @cursor.row >= 0
-      and action is not :undo | :redo {
-    has_pupils_after(old self, action, @sheet.pupils)
-  }
-
-  // Every edit can be undone. Undo and redo each give the latest sheet that they hold, and no
-  // other.
-  claim if not is_waiting(old self) and action is :undo {
-    has_stepped(old @sheet, @sheet, old @undos, @undos, old @redos, @redos)
-  } else if not is_waiting(old self) and action is :redo {
-    has_stepped(old @sheet, @sheet, old @redos, @redos, old @undos, @undos)
-  } else {
-    (@sheet == old @sheet and @undos == old @undos and @redos == old @redos)
-      or (has_added(old @sheet, old @undos, @undos) and @redos.is_empty())
-  }
-
-  // A ruling never alters what the pupils answered, or moves the cursor.
-  claim if is_ruling(old self, action) {
-    @sheet.pupils == old @sheet.pupils and @cursor == old @cursor
-  }
-
-  // No ruling ever changes a pupil's mark before rulings, or what that's out of.
-  claim if is_ruling(old self, action) {
-    @sheet.questions.size == old @sheet.questions.size and every pupil in @sheet.pupils {
-      marks_before_rulings(@sheet.questions, pupil.answers)
-        == marks_before_rulings(old @sheet.questions, pupil.answers)
-    }
-  }
-
+  // Rulings: none alters what a pupil answered or the mark before rulings, or moves the cursor.
   // Whatever letter is offered as a second answer, to whatever question, nobody loses a mark.
-  claim if old @mode is :waiting_for_second(_) and action is :type_char(_) {
-    every pupil in @sheet.pupils {
-      marks_earned(@sheet.questions, pupil.answers)
-        >= marks_earned(old @sheet.questions, pupil.answers)
-    }
+  claim if is_ruling(old self, action) {
+    @sheet.pupils == old @sheet.pupils
+      and @cursor == old @cursor
+      and keeps_marks_before_rulings(old @sheet, @sheet)
   }
+
+  claim if old @mode is :waiting_for_second(_) and action is :type_char(_) {
+    costs_nobody_a_mark(old @sheet, @sheet)
+  }
+
+  // Undo: every edit can be undone. Undo and redo each give the latest sheet that they hold.
+  claim has_history_after(old self, action, self)
 
   if @mode is :stopped and action is :type_char(_) | :enter | :paste { return }
 

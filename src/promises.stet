@@ -2,6 +2,8 @@
 // code that it judges.
 part of app
 
+// Opening a sheet
+
 spec fn is_full(sheet: Sheet, row: Int) -> Bool {
   pupil = sheet.pupils.get(row) else return false
   every answer in pupil.answers { answer != :untyped }
@@ -13,6 +15,28 @@ spec fn is_first_to_type_in_row(sheet: Sheet, cursor: Cursor) -> Bool {
     else return cursor.row == sheet.pupils.size and cursor.column == name_column
   pupil.answers.get(cursor.column) == :untyped
     and every column in 0..cursor.column { pupil.answers.get(column) != :untyped }
+}
+
+// The mode
+
+spec fn mode_after(app: App, action: Action) -> Mode {
+  if is_ignored(app, action) or is_answer_too_many(app, action) { return :stopped }
+
+  // A letter is taken as a ruling only straight after asking for that one, in a question's column.
+  column = app.cursor.column
+  if is_waiting(app) or column <= name_column or column == app.sheet.questions.size {
+    return :typing
+  }
+
+  match action {
+    :ask_for_second => :waiting_for_second(Size(column))
+    :ask_for_correction => :waiting_for_correction(Size(column))
+    else => :typing
+  }
+}
+
+spec fn is_ignored(app: App, action: Action) -> Bool {
+  app.mode is :stopped and action is :enter | :type_char(_) | :paste
 }
 
 // A letter or a blank at the end of a pupil's row.
@@ -27,19 +51,34 @@ spec fn is_waiting(app: App) -> Bool {
   app.mode is :waiting_for_second(_) | :waiting_for_correction(_)
 }
 
-spec fn is_ignored(app: App, action: Action) -> Bool {
-  app.mode is :stopped and action is :enter | :type_char(_) | :paste
+spec fn letter_typed(action: Action) -> Choice? {
+  match action {
+    :type_char('a' | 'A') => :a
+    :type_char('b' | 'B') => :b
+    :type_char('c' | 'C') => :c
+    :type_char('d' | 'D') => :d
+    :type_char('e' | 'E') => :e
+    else => none
+  }
 }
 
-// Whether the action asks for a ruling, replies to such a prompt, or withdraws or restores a
-// question.
-spec fn is_ruling(app: App, action: Action) -> Bool {
-  is_waiting(app) or action is :ask_for_second | :ask_for_correction | :withdraw_or_restore
+// The sheet
+
+spec fn is_looking_around(action: Action) -> Bool {
+  action is :move_by(_, _) | :go_to_start | :go_to_end | :go_to_next_flag
+    or action is :enter | :paste | :cancel | :list_marks
+}
+
+// As a reply to Ctrl-A or Ctrl-K, those keys undo and redo nothing.
+spec fn is_undo_or_redo(app: App, action: Action) -> Bool {
+  not is_waiting(app) and action is :undo | :redo
 }
 
 // The key and the rulings after any action but undo or redo.
 spec fn questions_after(app: App, action: Action) -> [Question] {
   questions = app.sheet.questions
+  if is_ignored(app, action) { return questions }
+
   column = if app.mode is :waiting_for_second(asked) | :waiting_for_correction(asked) {
     asked
   } else {
@@ -90,9 +129,20 @@ spec fn question_after(app: App, action: Action, question: Question) -> Question
   question
 }
 
-// Whether these are the pupils after an action in a pupil's row, or in the spare one.
+spec fn is_unanswered(sheet: Sheet, column: Int) -> Bool {
+  0 <= column < sheet.questions.size
+    and every pupil in sheet.pupils { pupil.answers[column] == :untyped }
+}
+
+// Whether the action is on a pupil's row, or on the spare one.
+spec fn is_on_a_row(app: App, action: Action) -> Bool {
+  app.cursor.row >= 0 and not is_waiting(app) and action is not :undo | :redo
+}
+
+// Whether these are the pupils after such an action.
 spec fn has_pupils_after(app: App, action: Action, now: [Pupil]) -> Bool {
   was = app.sheet.pupils
+  if is_ignored(app, action) { return now == was }
   if action is :remove and 0 <= app.cursor.row < was.size {
     return now == was.without(app.cursor.row)
   }
@@ -128,20 +178,39 @@ spec fn cell_in(pupils: [Pupil], row: Int, column: Int) -> Answer {
 
 spec fn name_in(pupils: [Pupil], row: Int) -> Text { pupils.get(row)?.name else "" }
 
-spec fn letter_typed(action: Action) -> Choice? {
-  match action {
-    :type_char('a' | 'A') => :a
-    :type_char('b' | 'B') => :b
-    :type_char('c' | 'C') => :c
-    :type_char('d' | 'D') => :d
-    :type_char('e' | 'E') => :e
-    else => none
+// Rulings
+
+// Whether the action asks for a ruling, replies to such a prompt, or withdraws or restores a
+// question.
+spec fn is_ruling(app: App, action: Action) -> Bool {
+  is_waiting(app) or action is :ask_for_second | :ask_for_correction | :withdraw_or_restore
+}
+
+// It keeps what they're out of, too.
+spec fn keeps_marks_before_rulings(was: Sheet, now: Sheet) -> Bool {
+  now.questions.size == was.questions.size and every pupil in now.pupils {
+    marks_before_rulings(now.questions, pupil.answers)
+      == marks_before_rulings(was.questions, pupil.answers)
   }
 }
 
-spec fn is_unanswered(sheet: Sheet, column: Int) -> Bool {
-  0 <= column < sheet.questions.size
-    and every pupil in sheet.pupils { pupil.answers[column] == :untyped }
+spec fn costs_nobody_a_mark(was: Sheet, now: Sheet) -> Bool {
+  every pupil in now.pupils {
+    marks_earned(now.questions, pupil.answers) >= marks_earned(was.questions, pupil.answers)
+  }
+}
+
+// Undo
+
+spec fn has_history_after(was: App, action: Action, now: App) -> Bool {
+  if not is_undo_or_redo(was, action) {
+    (now.sheet == was.sheet and now.undos == was.undos and now.redos == was.redos)
+      or (has_added(was.sheet, was.undos, now.undos) and now.redos.is_empty())
+  } else if action is :undo {
+    has_stepped(was.sheet, now.sheet, was.undos, now.undos, was.redos, now.redos)
+  } else {
+    has_stepped(was.sheet, now.sheet, was.redos, now.redos, was.undos, now.undos)
+  }
 }
 
 // Taken last first, each step's change fits the sheet that it meets, and gives that step's sheet.
