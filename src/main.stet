@@ -56,10 +56,10 @@ fn autosave(folder: Path, edit state: State) {
   claim state.screen.app.sheet == old state.screen.app.sheet
   claim before AnswersFile.update(_, _, sheet) { sheet == old state.screen.app.sheet }
   claim if AnswersFile.update failed _ {
-    state.screen.save_problem is not none and state.file.holds is none
+    state.screen.save_problem is not none and state.file.last_save_failed
   }
 
-  if state.file.holds != state.screen.app.sheet and ui.every("save", save_delay) {
+  if not state.file.holds(state.screen.app.sheet) and ui.every("save", save_delay) {
     state.screen.save_problem = none
     state.file.update(folder, state.screen.app.sheet) catch e {
       state.screen.save_problem = "{e.message}"
@@ -82,7 +82,7 @@ fn export(folder: Path, file: AnswersFile, edit screen: Screen) {
 
   // The notice below would be hidden by an open question.
   screen.app.perform(:cancel)
-  _ = file.load_own(folder, screen.app.sheet) catch e {
+  file.check_may_replace(storage.load(folder), screen.app.sheet) catch e {
     return screen.app.warn("Nothing was exported: {e.message}")
   }
 
@@ -126,7 +126,7 @@ fn run_on_screen(folder: Path, edit state: State) -> ui.Ending {
 
 fn save_or_print(folder: Path, edit state: State) {
   claim state.screen.app.sheet == old state.screen.app.sheet
-  claim if succeeds { state.file.holds == state.screen.app.sheet } else { Console.print called }
+  claim if succeeds { state.file.holds(state.screen.app.sheet) } else { Console.print called }
   claim before Console.print(text) { json.spells(text, old state.screen.app.sheet) }
 
   // Whatever became of the file earlier, the sheet has just been found in it, saved or printed.
@@ -134,8 +134,16 @@ fn save_or_print(folder: Path, edit state: State) {
     or (last storage.save(_, written) returned _ and written == state.screen.app.sheet)
     or Console.print called
 
-  state.file.finish(folder, state.screen.app.sheet) catch e {
-    Console.print(storage.encode(state.screen.app.sheet))
+  // A file that has the sheet isn't rewritten, and nor is an empty sheet written in a new folder.
+  claim before storage.save(_, _) {
+    any storage.load returned found { found != old state.screen.app.sheet }
+  }
+
+  sheet = state.screen.app.sheet
+  {
+    if not state.file.confirm(folder, sheet) { state.file.update(folder, sheet) }
+  } catch e {
+    Console.print(storage.encode(sheet))
     fail Problem {
       message: "can't save the answers, so they're printed above, to copy into an answers.json: {e.message}",
     }

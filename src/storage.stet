@@ -5,13 +5,21 @@ import ./sheet { Sheet }
 
 pub data Problem { message: LogLine }
 
-// What this run knows of answers.json.
+// What this run knows of answers.json. Other modules can't set it, so a sheet counts as saved only
+// once it has been read or written.
 pub type AnswersFile {
-  // The sheet that's in it, if that's known. Other modules can't set this, so a sheet counts as
-  // saved only once it has been read or written.
-  pub readonly holds: Sheet?,
-  // What this run may have left in it. After a failed save, that's the old sheet or the new.
+  // The sheets that this run may have left in it. There's only one unless the last save failed,
+  // which leaves either the old sheet or the new.
   ours: List<Sheet>,
+  pub readonly last_save_failed: Bool = false,
+}
+  claim @last_save_failed or @ours.size == 1
+
+// Whether the file had this sheet when it was last read or written, and no save has failed since.
+pub fn AnswersFile.holds(self, sheet: Sheet) -> Bool {
+  claim result == (not @last_save_failed and @ours == [sheet])
+
+  not @last_save_failed and @ours.has(sheet)
 }
 
 // Makes the folder if it's new, and keeps other runs out of it while the lock is held. Two runs
@@ -32,18 +40,17 @@ pub fn lock(folder: Path) -> io.Lock {
 pub fn open(folder: Path) -> (Sheet, AnswersFile) {
   claim if succeeds {
     any load(_) returned loaded {
-      result.0 == loaded and result.1 == AnswersFile { holds: loaded, ours: [loaded] }
+      result.0 == loaded and result.1 == AnswersFile { ours: [loaded] }
     }
   }
 
   sheet = load(folder)
-  (sheet, AnswersFile { holds: sheet, ours: [sheet] })
+  (sheet, AnswersFile { ours: [sheet] })
 }
 
-// Saves the sheet, unless the file holds it already.
+// The one way to save the answers.
 pub fn AnswersFile.update(edit self, folder: Path, sheet: Sheet) {
-  claim if succeeds { @holds == sheet } else { @holds is none }
-  claim if succeeds and old @holds != sheet { save returned _ }
+  claim if succeeds { save returned _ and @holds(sheet) } else { @last_save_failed }
   claim before save(_, written) { written == sheet }
 
   // Nobody else's work is saved over, or ever comes to count as this run's.
@@ -53,42 +60,37 @@ pub fn AnswersFile.update(edit self, folder: Path, sheet: Sheet) {
 
   claim every known in @ours { (old self).may_replace(known, sheet) }
 
-  if @holds == sheet { return }
+  // This stays set if any step below fails.
+  @last_save_failed = true
+  found = load(folder)
+  @check_may_replace(found, sheet)
 
   // A save that fails may still have replaced the file.
-  @holds = none
-  @ours = [@load_own(folder, sheet), sheet]
+  @ours = [found, sheet]
   save(folder, sheet) catch e { fail Problem { message: "{e.unquoted()}" } }
-  self = AnswersFile { holds: sheet, ours: [sheet] }
+  self = AnswersFile { ours: [sheet] }
 }
 
-// The last save of a run. It looks at the file, which may have gone or changed since it was saved.
-pub fn AnswersFile.finish(edit self, folder: Path, sheet: Sheet) {
-  // A file that has the sheet isn't rewritten, and nor is an empty sheet written in a new folder.
-  claim before save(_, _) {
-    any load returned found { found != sheet }
-  }
-
-  was_saved = @holds.take() == sheet
-  if load(folder) != sheet { return @update(folder, sheet) }
+// Looks at the file, which may have gone or changed since it was saved, and returns whether the
+// sheet is safely in it. A missing file will do for an empty sheet.
+pub fn AnswersFile.confirm(edit self, folder: Path, sheet: Sheet) -> Bool {
+  if load(folder) != sheet { return false }
 
   // A save that failed may have put the file there, and yet a power cut could still take it away.
-  if not was_saved {
+  if not @holds(sheet) {
     sync(folder) catch e { fail Problem { message: "{e.unquoted()}" } }
   }
 
-  self = AnswersFile { holds: sheet, ours: [sheet] }
+  self = AnswersFile { ours: [sheet] }
+  true
 }
 
-// Reads the file, and fails if a save of this sheet mustn't overwrite it. The lock doesn't stop a
-// file being copied in, or a new folder taking this one's name.
-pub fn AnswersFile.load_own(self, folder: Path, sheet: Sheet) -> Sheet {
-  found = load(folder)
+// Fails if what was found in the file is somebody else's work. The lock doesn't stop a file being
+// copied in, or a new folder taking this one's name.
+pub fn AnswersFile.check_may_replace(self, found: Sheet, sheet: Sheet) {
   if found != Sheet.new() and found != sheet and not @ours.has(found) {
     fail Problem { message: "answers.json was changed by something else" }
   }
-
-  found
 }
 
 pub spec fn AnswersFile.may_replace(self, found: Sheet, sheet: Sheet) -> Bool {
