@@ -8,12 +8,9 @@ import ./keyboard {
   up,
 }
 import ./main
-import ./mark_list
 import ./program {
   Happenings, live_through, open_quiz, open_with_ama, save_quiz, shown_after, shown_by,
 }
-import ./review
-import ./storage
 
 test "Ctrl-E writes the review of what's on the screen" with main {
   run_as_written()

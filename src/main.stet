@@ -8,8 +8,7 @@ import screen_io { ScreenIo }
 import terminal
 import extra/term_ui as ui
 import ./app { App }
-import ./mark_list
-import ./review
+import ./exports { export }
 import ./storage { AnswersFile, Problem }
 import ./view { Screen }
 
@@ -65,45 +64,6 @@ fn autosave(folder: Path, edit state: State) {
       state.screen.save_problem = "{e.message}"
     }
   }
-}
-
-// If the folder is still this test's, each file is tried, whatever becomes of the other.
-fn export(folder: Path, file: AnswersFile, edit screen: Screen) {
-  claim screen.app.sheet == old screen.app.sheet
-
-  // Nothing is written beside another test's answers.
-  claim before storage.export_review(_, _) {
-    last storage.load returned found and file.may_replace(found, old screen.app.sheet)
-  }
-
-  claim before storage.export_marks(_, _) {
-    last storage.load returned found and file.may_replace(found, old screen.app.sheet)
-  }
-
-  // The notice below would be hidden by an open question.
-  screen.app.perform(:cancel)
-  file.check_may_replace(storage.load(folder), screen.app.sheet) catch e {
-    return screen.app.warn("Nothing was exported: {e.message}")
-  }
-
-  var review_problem: Text? = none
-  storage.export_review(folder, review.write(screen.test_name, screen.app.sheet)) catch e {
-    review_problem = "{e.unquoted()}"
-  }
-
-  storage.export_marks(folder, mark_list.write(screen.app.sheet)) catch e {
-    if review_problem is none {
-      return screen.app.warn("marks.csv wasn't written: {e.unquoted()}")
-    }
-
-    return screen.app.warn("Neither review.txt nor marks.csv was written: {e.unquoted()}")
-  }
-
-  if review_problem is some(problem) {
-    return screen.app.warn("The review wasn't written: {problem}")
-  }
-
-  screen.app.inform("Wrote review.txt and marks.csv in {screen.test_name}.")
 }
 
 // Takes over the terminal, runs the view until it ends, and then puts the terminal back.
