@@ -1,10 +1,8 @@
 #!/usr/bin/env python3
-"""Finishes typing a whole year group's papers into the built $PROGRAM, and checks its exports.
+"""Runs a whole year group's papers through the built $PROGRAM.
 
 The program has no limit on size, so this is about the most that anyone would type: 500 pupils and
-60 questions. The wrong key is then corrected and every other question withdrawn, for the longest
-list of marks to correct. Then the window is closed without quitting, which must lose nothing, and
-nor must quitting the next run after answers.json has been deleted.
+60 questions. main lists the checks. Each goes on from where the one before it left the program.
 """
 import csv
 import fcntl
@@ -20,46 +18,100 @@ import threading
 import time
 
 PUPILS, ALREADY_SAVED, QUESTIONS, MISKEYED = 500, 490, 60, 17
+ANSWERS, REVIEW, MARKS = "year/answers.json", "year/review.txt", "year/marks.csv"
 
-rng = random.Random(1)
-truth = [rng.choice("abcd") for _ in range(QUESTIONS)]
-key = list(truth)
-key[MISKEYED] = "a" if truth[MISKEYED] != "a" else "b"
-rows = []
-for _ in range(PUPILS):
-    skill = rng.random()
-    rows.append([right if rng.random() < skill else rng.choice("abcd") for right in truth])
-
-os.mkdir("year")
-with open("year/answers.json", "w") as file:
-    pupils = [{"name": f"P{n}", "answers": rows[n]} for n in range(ALREADY_SAVED)]
-    json.dump({"questions": [{"key": letter} for letter in key], "pupils": pupils}, file)
+ENTER, ESC, RIGHT, DOWN, HOME, END = "\r", "\x1b", "\x1b[C", "\x1b[B", "\x1b[H", "\x1b[F"
+CTRL_E, CTRL_K, CTRL_L, CTRL_Q, CTRL_W = "\x05", "\x0b", "\x0c", "\x11", "\x17"
+LEAVES_SCREEN = "\x1b[?1049l"
 
 
-def open_year():
-    keyboard, terminal = pty.openpty()
-    fcntl.ioctl(terminal, termios.TIOCSWINSZ, struct.pack("4H", 24, 80, 0, 0))
-    program = subprocess.Popen(
-        [os.environ["PROGRAM"], "year"],
-        stdin=terminal,
-        stdout=terminal,
-        start_new_session=True,
-        preexec_fn=lambda: fcntl.ioctl(0, termios.TIOCSCTTY, 0),
+class Year:
+    """Made-up papers, whose key is wrong for one question."""
+
+    def __init__(self):
+        rng = random.Random(1)
+        self.truth = [rng.choice("abcd") for _ in range(QUESTIONS)]
+        self.key = list(self.truth)
+        self.key[MISKEYED] = "a" if self.truth[MISKEYED] != "a" else "b"
+        self.rows = []
+        for _ in range(PUPILS):
+            skill = rng.random()
+            self.rows.append(
+                [right if rng.random() < skill else rng.choice("abcd") for right in self.truth]
+            )
+
+    def save_first_rows(self):
+        os.mkdir("year")
+        questions = [{"key": letter} for letter in self.key]
+        pupils = [{"name": f"P{n}", "answers": self.rows[n]} for n in range(ALREADY_SAVED)]
+        with open(ANSWERS, "w") as file:
+            json.dump({"questions": questions, "pupils": pupils}, file)
+
+    def marks_before_rulings(self):
+        return [sum(given == right for given, right in zip(row, self.key)) for row in self.rows]
+
+    def marks_after_rulings(self):
+        """Only the corrected question counts then."""
+        return [int(row[MISKEYED] == self.truth[MISKEYED]) for row in self.rows]
+
+
+class Window:
+    """A run of the program, on a terminal of its own."""
+
+    def __init__(self):
+        self.keyboard, terminal = pty.openpty()
+        fcntl.ioctl(terminal, termios.TIOCSWINSZ, struct.pack("4H", 24, 80, 0, 0))
+        self.program = subprocess.Popen(
+            [os.environ["PROGRAM"], "year"],
+            stdin=terminal,
+            stdout=terminal,
+            start_new_session=True,
+            preexec_fn=lambda: fcntl.ioctl(0, termios.TIOCSCTTY, 0),
+        )
+        os.close(terminal)
+
+    def wait_for(self, text):
+        seen = b""
+        while text.encode() not in seen:
+            seen = seen[-100:] + os.read(self.keyboard, 65536)
+
+    def press(self, keys, until):
+        # The program stops taking keys if nobody reads what it draws, so another thread types them.
+        threading.Thread(target=self._write, args=(keys.encode(),), daemon=True).start()
+        self.wait_for(until)
+
+    def _write(self, data):
+        while data:
+            data = data[os.write(self.keyboard, data):]
+
+    def close(self):
+        os.close(self.keyboard)
+        self.program.wait(30)
+
+
+def read(path):
+    with open(path, newline="", encoding="utf-8") as file:
+        return file.read()
+
+
+def review_section(after):
+    return read(REVIEW).split(after)[1].split("\n\n")[0]
+
+
+def type_last_rows_and_export(window, year):
+    keys = "".join(
+        f"P{n}{ENTER}{''.join(year.rows[n])}{ENTER}" for n in range(ALREADY_SAVED, PUPILS)
     )
-    os.close(terminal)
-    return keyboard, program
+    started = time.monotonic()
+    window.press(keys + CTRL_E, until="review.txt")
+    print(f"{(time.monotonic() - started) / len(keys) * 1000:.2f} ms for each key")
 
 
-def read_until(text):
-    seen = b""
-    while text not in seen:
-        seen = seen[-100:] + os.read(keyboard, 65536)
-
-
-def type_text(text):
-    data = text.encode()
-    while data:
-        data = data[os.write(keyboard, data):]
+def check_flags_and_marks(year):
+    review = read(REVIEW)
+    assert set(re.findall(r"^Q(\d+) Check the key", review, re.M)) == {str(MISKEYED + 1)}
+    marks = re.findall(rf"^ *\d+  P\d+ +(\d+)/{QUESTIONS} ", review, re.M)
+    assert [int(mark) for mark in marks] == year.marks_before_rulings()
 
 
 def check_catch_up(marks, out_of):
@@ -67,73 +119,82 @@ def check_catch_up(marks, out_of):
     cut = sorted(mark for _, mark in under_half)[8]
     lines = [f"{n + 1} P{n} {mark}/{out_of}" for n, mark in under_half if mark < cut]
     lines.append(f"{len(under_half) - len(lines)} more pupils are under half marks.")
-    with open("year/review.txt") as file:
-        section = file.read().split("Catch-up group\n--------------\n")[1].split("\n\n")[0]
+    section = review_section("Catch-up group\n--------------\n")
     assert [" ".join(line.split()) for line in section.splitlines()] == lines
 
 
-keyboard, program = open_year()
-read_until(b"Key")
-started = time.monotonic()
-keys = "".join(f"P{n}\r{''.join(rows[n])}\r" for n in range(ALREADY_SAVED, PUPILS))
-threading.Thread(target=type_text, args=(keys + "\x05",), daemon=True).start()
-read_until(b"review.txt")
-print(f"{(time.monotonic() - started) / len(keys) * 1000:.2f} ms for each key")
+def make_rulings_and_export(window, year):
+    """Corrects the wrong key and withdraws the rest, for the longest list of marks to correct."""
+    rulings = "".join(
+        RIGHT + (CTRL_K + year.truth[at] if at == MISKEYED else CTRL_W) for at in range(QUESTIONS)
+    )
+    window.press(rulings + CTRL_L, until=f"out of 1, not {QUESTIONS}.")
+    started = time.monotonic()
+    window.press(DOWN * 50 + END + CTRL_E, until="marks.csv")
+    print(f"{(time.monotonic() - started) / 52 * 1000:.2f} ms for each key in the list")
+    window.press(ESC, until="Strongest")
 
-with open("year/review.txt") as file:
-    review = file.read()
-assert set(re.findall(r"^Q(\d+) Check the key", review, re.M)) == {str(MISKEYED + 1)}
-marks = [int(mark) for mark in re.findall(rf"^ *\d+  P\d+ +(\d+)/{QUESTIONS} ", review, re.M)]
-assert marks == [sum(given == right for given, right in zip(row, key)) for row in rows]
-check_catch_up(marks, QUESTIONS)
 
-RIGHT, HOME, END, DOWN = "\x1b[C", "\x1b[H", "\x1b[F", "\x1b[B"
-rulings = "".join(
-    RIGHT + (f"\x0b{truth[at]}" if at == MISKEYED else "\x17") for at in range(QUESTIONS)
-)
-threading.Thread(target=type_text, args=(rulings + "\x0c",), daemon=True).start()
-read_until(f"out of 1, not {QUESTIONS}.".encode())
-started = time.monotonic()
-type_text(DOWN * 50 + END + "\x05")
-read_until(b"marks.csv")
-print(f"{(time.monotonic() - started) / 52 * 1000:.2f} ms for each key in the list")
+def check_marks_to_correct(year):
+    before, now = year.marks_before_rulings(), year.marks_after_rulings()
+    entries = []
+    for n, row in enumerate(year.rows):
+        gains = [
+            (now[n] if at == MISKEYED else 0) - (row[at] == year.key[at]) for at in range(QUESTIONS)
+        ]
+        shifts = ", ".join(f"Q{at + 1} {gain:+}" for at, gain in enumerate(gains) if gain)
+        entries.append(f"{n + 1} P{n} {before[n]}/{QUESTIONS} to {now[n]}/1 {shifts}")
+    assert review_section(f"not {QUESTIONS}.\n").split() == " ".join(entries).split()
 
-now = [int(row[MISKEYED] == truth[MISKEYED]) for row in rows]
-entries = []
-for n, row in enumerate(rows):
-    gains = [(now[n] if at == MISKEYED else 0) - (row[at] == key[at]) for at in range(QUESTIONS)]
-    shifts = ", ".join(f"Q{at + 1} {gain:+}" for at, gain in enumerate(gains) if gain)
-    entries.append(f"{n + 1} P{n} {marks[n]}/{QUESTIONS} to {now[n]}/1 {shifts}")
-with open("year/review.txt") as file:
-    listed = file.read().split(f"not {QUESTIONS}.\n")[1].split("\n\n")[0]
-assert listed.split() == " ".join(entries).split()
-check_catch_up(now, 1)
-with open("year/marks.csv", newline="", encoding="utf-8") as file:
-    assert file.read(1) == "\ufeff"
-    assert list(csv.reader(file))[1:] == [
+
+def check_mark_list(year):
+    now, text = year.marks_after_rulings(), read(MARKS)
+    assert text[0] == "\ufeff"
+    assert list(csv.reader(text.splitlines()))[1:] == [
         [str(cell) for cell in (n + 1, f"P{n}", mark, 1, mark * 100, 1 if mark else 1 + sum(now))]
         for n, mark in enumerate(now)
     ]
 
-type_text("\x1b")
-read_until(b"Strongest")
-type_text(HOME + "Last\rs")
-read_until(b"from A to E")
-os.close(keyboard)
-program.wait(30)
-with open("year/answers.json") as file:
-    saved = json.load(file)
-assert [question["key"] for question in saved["questions"]] == truth
-assert saved["questions"][MISKEYED]["corrected_from"] == key[MISKEYED]
-assert [pupil["answers"] for pupil in saved["pupils"][:-1]] == rows
-assert saved["pupils"][-1]["name"] == "Last"
 
-LEAVES_SCREEN = b"\x1b[?1049l"
-keyboard, program = open_year()
-read_until(b"Last")
-os.remove("year/answers.json")
-type_text("\x11")
-read_until(LEAVES_SCREEN)
-assert program.wait(30) == 0
-with open("year/answers.json") as file:
-    assert json.load(file) == saved
+def check_closing_the_window_loses_nothing(window, year):
+    # The s is refused, and that warning shows that the name before it has been read.
+    window.press(f"{HOME}Last{ENTER}s", until="from A to E")
+    window.close()
+    saved = json.loads(read(ANSWERS))
+    assert [question["key"] for question in saved["questions"]] == year.truth
+    assert saved["questions"][MISKEYED]["corrected_from"] == year.key[MISKEYED]
+    assert [pupil["answers"] for pupil in saved["pupils"][:-1]] == year.rows
+    assert saved["pupils"][-1]["name"] == "Last"
+
+
+def check_quitting_restores_a_deleted_file():
+    saved = json.loads(read(ANSWERS))
+    window = Window()
+    window.wait_for("Last")
+    os.remove(ANSWERS)
+    window.press(CTRL_Q, until=LEAVES_SCREEN)
+    assert window.program.wait(30) == 0
+    assert json.loads(read(ANSWERS)) == saved
+
+
+def main():
+    year = Year()
+    year.save_first_rows()
+    window = Window()
+    window.wait_for("Key")
+
+    type_last_rows_and_export(window, year)
+    check_flags_and_marks(year)
+    check_catch_up(year.marks_before_rulings(), out_of=QUESTIONS)
+
+    make_rulings_and_export(window, year)
+    check_marks_to_correct(year)
+    check_catch_up(year.marks_after_rulings(), out_of=1)
+    check_mark_list(year)
+
+    check_closing_the_window_loses_nothing(window, year)
+    check_quitting_restores_a_deleted_file()
+
+
+if __name__ == "__main__":
+    main()
