@@ -214,7 +214,7 @@ fn draw_marks(edit frame: Frame, sheet: Sheet, pupil: Pupil, layout: Layout, y: 
 fn draw_footer(edit frame: Frame, app: App, layout: Layout, top: Int) {
   answers = wording.listed_answers(app.sheet)
   verdict_y = top + 2 + answers.size
-  frame.put(0, top, "Right, out of {app.sheet.full_row_count()}", heading)
+  frame.put(0, top, "Right, out of {app.sheet.row_counts().full}", heading)
   frame.put(0, top + 1, "Strongest|weakest", plain)
   for line, answer in answers {
     frame.put(2, top + 2 + line, wording.answer_label(answer), plain)

@@ -88,7 +88,7 @@ pub fn lines(sheet: Sheet, width: Size) -> List<Text> {
     rows.append(numbered(entry.row + 1, sheet.pupils.size, pieces, width))
   }
 
-  unfinished = sheet.unfinished_row_count()
+  unfinished = sheet.row_counts().unfinished
   if unfinished > 0 {
     left_out = unfinished.with_noun("unfinished row", "unfinished rows")
     rows.append(wrapping.wrap("This list left out {left_out}.", width))

@@ -71,9 +71,12 @@ pub fn Pupil.is_full(self) -> Bool { not @answers.has(:untyped) }
 // Only these count, since a half-typed row would pass for a weak pupil's.
 pub fn Sheet.full_rows(self) -> List<Pupil> { @pupils.filter(pupil => pupil.is_full()) }
 
-pub fn Sheet.full_row_count(self) -> Size { @pupils.count(pupil => pupil.is_full()) }
+pub data RowCounts { full: Int, unfinished: Int }
 
-pub fn Sheet.unfinished_row_count(self) -> Int { @pupils.size - @full_row_count() }
+pub fn Sheet.row_counts(self) -> RowCounts {
+  full = @pupils.count(pupil => pupil.is_full())
+  RowCounts { full, unfinished: @pupils.size - full }
+}
 
 pub fn mark(questions: [Question], answers: [Answer]) -> Size {
   require answers.size == questions.size

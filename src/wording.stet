@@ -1,7 +1,7 @@
 // Puts the findings into words.
 import ./analysis { Item, Verdict }
 import ./ranking
-import ./sheet { Answer, Question, Sheet, highest_mark, mark }
+import ./sheet { Answer, Question, RowCounts, Sheet, highest_mark, mark }
 
 pub const method =
   "For each question, the pupils with full rows are ranked by their marks on the other questions. "
@@ -90,8 +90,8 @@ pub fn average(sheet: Sheet) -> Text? {
 
 // Such as "38 pupils counted, 2 unfinished, average 61%".
 pub fn class_summary(sheet: Sheet) -> Text {
-  unfinished = sheet.unfinished_row_count()
-  var text = sheet.full_row_count().with_noun("pupil", "pupils") + " counted"
+  RowCounts { full, unfinished } = sheet.row_counts()
+  var text = full.with_noun("pupil", "pupils") + " counted"
   if unfinished > 0 { text.add(", {unfinished} unfinished") }
   if average(sheet) is some(share) { text.add(", average {share}") }
   text
