@@ -45,7 +45,7 @@ spec fn should_doubt_key(sheet: Sheet, column: Int, letter: Choice) -> Bool {
     and count_choosing(letter, strongest, column) * 2 > strongest.size
 }
 
-// The table of flags in README.md: a question gets the first that fits.
+// The table of verdicts in README.md: a question gets the first that fits.
 spec fn is_due(
   verdict: Verdict,
   question: Question,

@@ -69,7 +69,7 @@ pub fn sample_class() -> Sheet {
   json.decode_saved<Sheet>(sample_file) catch _ { panic("the sample isn't a sheet") }
 }
 
-// A pupil's mark and what it's out of, worked out from the notes and not by the program.
+// A pupil's mark and what it's out of, worked out from NOTES.md and not by the program.
 pub fn model_mark(sheet: Sheet, pupil: Pupil, with_rulings: Bool) -> (Int, Int) {
   var mark = 0, out_of = 0
   for column, question in sheet.questions {
