@@ -11,13 +11,13 @@ import ./wording
 
 test "a window that's too small says so, and takes no answers" {
   window = window_after(Sheet.new(), "abc", each((49, 24), (80, 19)))
-  expect window.words().contains("make the window")
+  expect window.frame.text().contains("make the window")
   expect window.screen.app.sheet == Sheet.new()
 }
 
 test "a window that's too small still says that the work isn't saved" {
   unsaved = Screen { app: App.new(Sheet.new()), save_problem: "the disk is full" }
-  expect Window.showing(unsaved, (49, 19)).words().contains("NOT SAVED")
+  expect Window.showing(unsaved, (49, 19)).frame.text().contains("NOT SAVED")
 }
 
 test "the smallest window has the whole hint, and whole entries in the line of keys" {

@@ -71,7 +71,7 @@ test "in a pupil's row, no character leaves the grid, and only an answer fills a
   for char in List.filled_by(95, at => Char(u8(' ' + at))) + ['ɛ', '界'] {
     var window = Window.showing(Screen { app })
     window.press("{char}")
-    expect window.words().contains("Strongest|weakest")
+    expect window.frame.text().contains("Strongest|weakest")
 
     if app.place() is :name(at) {
       expect window.screen.app.sheet.pupils[at].name == "{char}"
@@ -138,15 +138,15 @@ test "on every page, and in a small window, a failed save and the last warning a
   unsaved = Screen { app: App.new(sheet_of("AB", ["A."])), save_problem: "the disk is full" }
   var window = Window.showing(unsaved)
   window.press(keys.map(key => ["?", f1, ctrl_l, ctrl_a, enter, up, "a"][key]).join(""))
-  is_stopped = window.words().contains("an answer too many")
+  is_stopped = window.frame.text().contains("an answer too many")
   window.send(:paste("abc"))
-  text = window.words()
+  text = window.frame.text()
   expect window.screen.page != :grid
     or text.contains(if is_stopped { "an answer too many" } else { "Pasted text isn't read" })
 
   window.screen.app.warn("It went wrong.")
   window.resize((20 + extra_width / 4, 8 + extra_height / 8))
-  shown = window.words()
+  shown = window.frame.text()
   expect shown.contains("NOT SAVED")
   expect shown.contains("It went wrong.")
 }
